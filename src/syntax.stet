@@ -1,0 +1,64 @@
+// The separators that a batch declares, and the table of byte classes that's built from them.
+//
+// A header is "CMF" and then four bytes: the escape character, the component separator, the element
+// separator and the segment terminator. The escape character comes first so that a header in the
+// wrong place can't escape its own terminator and swallow the next segment.
+
+must not panic
+
+const magic = "CMF"
+pub const header_size = 7
+
+pub type Class = plain | forbidden | escape | component | element | terminator
+
+pub type Syntax { classes: [Class; 256] }
+
+pub fn Syntax.class_of(self, byte: u8) -> Class { @classes[byte] }
+
+// Whether this is one of the four bytes that the header declared.
+pub fn Syntax.is_declared(self, byte: u8) -> Bool { @classes[byte] is not :plain | :forbidden }
+
+// Reads the header that `bytes` starts with. Returns none if it doesn't start with one.
+pub fn read_header(bytes: [u8]) -> Syntax? {
+  if not bytes.starts_with(magic) { return none }
+  [escape, component, element, terminator] = bytes.slice(magic.size, header_size) else return none
+
+  var classes = undeclared_classes
+  classes[escape] = :escape
+  classes[component] = :component
+  classes[element] = :element
+  classes[terminator] = :terminator
+
+  are_allowed = can_declare(escape)
+    and can_declare(component)
+    and can_declare(element)
+    and can_declare(terminator)
+
+  // A byte that's declared twice has lost its first class.
+  are_distinct =
+    classes[escape] == :escape and classes[component] == :component and classes[element] == :element
+
+  if are_allowed and are_distinct { Syntax { classes } } else { none }
+}
+
+// Whether `bytes` is too short to be a header, but more input might make it one.
+pub fn may_become_header(bytes: [u8]) -> Bool {
+  bytes.size < header_size and magic.starts_with(bytes.first_items(magic.size))
+}
+
+// Whether a byte is layout, which is ignored between segments.
+pub fn is_blank(byte: u8) -> Bool { byte is ' ' | '\t' | '\r' | '\n' }
+
+// Letters, digits and spaces are needed for tags and data, and bytes above 127 for UTF-8.
+fn can_declare(byte: u8) -> Bool {
+  byte < 128 and byte is not ' ' | '0'..='9' | 'A'..='Z' | 'a'..='z'
+}
+
+const undeclared_classes = classify_undeclared()
+
+fn classify_undeclared() -> [Class; 256] {
+  var classes = [Class.plain; 256]
+  for control in 0..32 { classes[control] = :forbidden }
+  classes[127] = :forbidden
+  classes
+}
