@@ -1,0 +1,15 @@
+// What can be wrong with the input, and where.
+
+pub type Problem =
+  | forbidden_byte  // a control character that the header didn't declare
+  | bad_escape  // an escape character before a byte that needs none
+  | missing_value  // an envelope's segment lacks a value, or has an empty one
+  | extra_value  // an envelope's segment has one element or component too many
+  | long_value  // a value in an envelope's segment is over the limit
+  | cut_short  // the input ends inside a segment
+
+// `byte` counts from 0 at the start of the input. Element 0 is the segment's tag, the others count
+// from 1, and so do an element's components.
+pub data Spot { byte: Int, element: Int = 0, component: Int = 1 }
+
+pub data Fault { problem: Problem, spot: Spot }

@@ -1,0 +1,120 @@
+// Reads one segment, from as many pieces of input as it's spread over.
+
+must only panic explicitly
+
+import ./faults { Fault, Problem, Spot }
+import ./grammar { Tag, ValueCount, max_values }
+import ./syntax { Syntax }
+
+// A tag and the separator after it.
+pub const head_size = 4
+
+const max_value_size = 35
+
+// One element of an envelope's segment, without its escape characters.
+pub type Value {
+  pub readonly start: Int = 0,
+  buffer: [u8; max_value_size] = [0; max_value_size],
+  size: Size = 0,
+} where size <= max_value_size
+
+pub fn Value.bytes(self) -> [u8] { @buffer[..@size] }
+
+pub type Segment {
+  pub readonly tag: Tag?,  // none if it's not in the table
+  pub readonly start: Int,
+  pub readonly next: Spot,            // where the next byte will be
+  pub readonly fault: Fault? = none,  // the first in its bytes
+  pub readonly values: [Value; max_values] = [Value {}; max_values],
+  pub readonly is_complete: Bool = false,
+  value_count: ValueCount?,
+  is_escaped: Bool = false,
+}
+
+// Starts a segment at offset `start` of the input. This only looks ahead at `head`, which has at
+// least `head_size` bytes unless the input ends sooner, so pass those bytes to `scan` as well.
+pub fn Segment.new(head: [u8], start: Int, syntax: Syntax) -> Segment {
+  tag = read_tag(head, syntax)
+  Segment { tag, start, next: Spot { byte: start }, value_count: tag?.value_count }
+}
+
+// Returns the tag of the segment that `bytes` starts with, if it's one of the table's.
+pub fn read_tag(bytes: [u8], syntax: Syntax) -> Tag? {
+  if bytes.size < head_size or syntax.class_of(bytes[3]) is not :element | :terminator {
+    return none
+  }
+
+  for tag in Tag.all {
+    if bytes[..3] == tag.code.bytes { return tag }
+  }
+
+  none
+}
+
+// Reads up to the segment's terminator or the end of `bytes`, and returns how many bytes it read.
+pub fn Segment.scan(edit self, bytes: [u8], syntax: Syntax) -> Size {
+  claim result <= bytes.size
+
+  for at, byte in bytes {
+    if @is_escaped { @add_escaped(byte, syntax) } else { @add(byte, syntax) }
+    @next.byte += 1
+    if @is_complete { return at + 1 }
+  }
+
+  bytes.size
+}
+
+fn Segment.add(edit self, byte: u8, syntax: Syntax) {
+  match syntax.class_of(byte) {
+    :plain => @keep(byte)
+    :forbidden => @report(:forbidden_byte, @next)
+    :escape => @is_escaped = true
+    :component => {
+      @next.component += 1
+      if @value_count is not none { @report(:extra_value, @next) }
+    }
+    :element => {
+      @end_element()
+      if @value_count is some(count) {
+        if @next.element > count { @report(:extra_value, @next) }
+        if @value_index() is some(index) { @values[index].start = @next.byte + 1 }
+      }
+    }
+    :terminator => {
+      @end_element()
+      if @value_index() is not none { @report(:missing_value, @next) }
+      @is_complete = true
+    }
+  }
+}
+
+fn Segment.add_escaped(edit self, byte: u8, syntax: Syntax) {
+  @is_escaped = false
+  if not syntax.is_declared(byte) { @report(:bad_escape, Spot { ..@next, byte: @next.byte - 1 }) }
+  @keep(byte)
+}
+
+fn Segment.end_element(edit self) {
+  if @value_index() is some(index) and @values[index].size == 0 { @report(:missing_value, @next) }
+  @next.element += 1
+  @next.component = 1
+}
+
+fn Segment.keep(edit self, byte: u8) {
+  index = @value_index() else return
+  size = @values[index].size
+  if size == max_value_size { return @report(:long_value, @next) }
+  @values[index].buffer[size] = byte
+  @values[index].size = size + 1
+}
+
+type ValueIndex = Int where 0 <= it < max_values
+
+// Which of `values` the current element goes in, if it's one that's kept.
+fn Segment.value_index(self) -> ValueIndex? {
+  if 1 <= @next.element <= try @value_count { @next.element - 1 } else { none }
+}
+
+fn Segment.report(edit self, problem: Problem, spot: Spot) {
+  if @fault is none { @fault = Fault { problem, spot } }
+}

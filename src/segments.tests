@@ -1,0 +1,63 @@
+// Scans text that's at offset 100 of the input, in two pieces that may be divided anywhere.
+fn scanned(text: Str) -> Segment {
+  usual = syntax.read_header("CMF?:+'") else panic("a good header was refused")
+  cut = each(0..=text.size)
+  var segment = Segment(text, 100, usual)
+  _ = segment.scan(text.bytes[..cut], usual)
+  if not segment.is_complete { _ = segment.scan(text.bytes[cut..], usual) }
+  segment
+}
+
+fn fault_at(problem: Problem, byte: Int, element: Int, component: Int = 1) -> Fault {
+  Fault { problem, spot: Spot { byte, element, component } }
+}
+
+test "a segment ends at its first terminator that isn't escaped" {
+  segment = scanned("VSL+L?'ETOILE??'POL'")
+  expect segment.tag == :vessel and segment.is_complete and segment.fault is none
+  expect segment.next.byte == 116
+}
+
+test "an escaped terminator leaves a segment open" { expect not scanned("VSL+A?'").is_complete }
+
+test "a tag is all of the first element" {
+  expect scanned(each("'", "VS'", "VSLX+1'", "VSL:1+1'", "vsl+1'", "VSL?+'", "XYZ+1'")).tag is none
+}
+
+test "every tag is recognized" {
+  tag = each(Tag.all)
+  expect scanned("{tag.code}'").tag == tag
+}
+
+test "an envelope's values are kept, without their escapes" {
+  segment = scanned("END+12+A?+B?''")
+  expect segment.fault is none
+  expect segment.values[0].bytes() == "12".bytes and segment.values[0].start == 104
+  expect segment.values[1].bytes() == "A+B'".bytes and segment.values[1].start == 107
+}
+
+test "the first fault is found, with its byte, element and component" {
+  (text, fault) = each(
+    ("GDS+1+A:B\n?x'", fault_at(:forbidden_byte, 109, 2, 2)),
+    ("GDS+A?+B:C:?x\n'", fault_at(:bad_escape, 111, 1, 3)),
+    ("MSG'", fault_at(:missing_value, 103, 1)),
+    ("MSG+'", fault_at(:missing_value, 104, 1)),
+    ("END++A'", fault_at(:missing_value, 104, 1)),
+    ("END+5'", fault_at(:missing_value, 105, 2)),
+    ("MSG+A+B'", fault_at(:extra_value, 105, 2)),
+    ("END+5:6+A'", fault_at(:extra_value, 105, 1, 2)),
+  )
+  expect scanned(text).fault == fault
+}
+
+test "an envelope's value may have 35 bytes" {
+  expect scanned("MSG+{"?+".repeat(35)}'").fault is none
+}
+
+test "an envelope's value may not have 36 bytes" {
+  expect scanned("MSG+{"A".repeat(36)}'").fault == fault_at(:long_value, 139, 1)
+}
+
+test "other segments may hold anything" {
+  expect scanned("NTE++::+{"ميناء طنجة".repeat(5)}+'").fault is none
+}
