@@ -24,7 +24,7 @@ pub type Segment {
   pub readonly tag: Tag?,  // none if it's not in the table
   pub readonly start: Int,
   pub readonly next: Spot,            // where the next byte will be
-  pub readonly fault: Fault? = none,  // the first in its bytes
+  fault: Fault? = none,  // the first in its bytes
   pub readonly values: [Value; max_values] = [Value {}; max_values],
   pub readonly is_complete: Bool = false,
   value_count: ValueCount?,
@@ -62,6 +62,22 @@ pub fn Segment.scan(edit self, bytes: [u8], syntax: Syntax) -> Size {
   }
 
   bytes.size
+}
+
+// A fault of the whole segment, which is placed at its first byte.
+pub fn Segment.fault_at_start(self, problem: Problem) -> Fault {
+  Fault { problem, spot: Spot { byte: @start } }
+}
+
+// The fault in a segment that has been read as far as the input goes.
+pub fn Segment.flaw(self) -> Fault? {
+  if @is_complete { @fault } else { Fault { problem: :cut_short, spot: @next } }
+}
+
+// Checks the count that a message's or a batch's closing segment has as its first value.
+pub fn Segment.count_fault(self, actual: Int) -> Fault? {
+  if @values[0].bytes().parse_digits(10) == actual { return none }
+  Fault { problem: :wrong_count(actual), spot: Spot { byte: @values[0].start, element: 1 } }
 }
 
 fn Segment.add(edit self, byte: u8, syntax: Syntax) {

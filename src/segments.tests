@@ -18,7 +18,9 @@ test "a segment ends at its first terminator that isn't escaped" {
   expect segment.next.byte == 116
 }
 
-test "an escaped terminator leaves a segment open" { expect not scanned("VSL+A?'").is_complete }
+test "an escaped terminator leaves a segment open" {
+  expect scanned("VSL+A?'").flaw() == fault_at(:cut_short, 107, 1)
+}
 
 test "a tag is all of the first element" {
   expect scanned(each("'", "VS'", "VSLX+1'", "VSL:1+1'", "vsl+1'", "VSL?+'", "XYZ+1'")).tag is none

@@ -1,0 +1,87 @@
+// Judges one message. It starts from nothing, so no other message can affect its verdict.
+
+must only panic explicitly
+
+import ./faults { Fault, Spot }
+import ./grammar { Loop, Place, Tag, Walk }
+import ./segments { Segment, Value }
+
+pub type Verdict = accepted(vessels: Int, containers: Int, goods: Int) | refused(Finding)
+
+// A message's first fault. Segments count from 1, which is the opening one.
+pub data Finding { fault: Fault, segment: Int, place: Place }
+
+pub type Message {
+  pub readonly reference: Value? = none,  // none if its opening segment is missing or damaged
+  walk: Walk,
+  segment_count: Int = 1,
+  finding: Finding? = none,
+}
+
+// Starts a message with its first segment, which ought to be an opening one.
+pub fn Message.new(first: Segment) -> Message {
+  var message = Message { walk: Walk() }
+  if first.is_complete and first.tag != :opening {
+    message.refuse(first.fault_at_start(:missing_segment(:opening)))
+  } else if first.flaw() is some(fault) {
+    message.refuse(fault)
+  } else {
+    message.reference = first.values[0]
+  }
+
+  message
+}
+
+// Adds any segment after the first, up to and including the closing one.
+pub fn Message.add(edit self, segment: Segment) {
+  @segment_count += 1
+  if @finding is not none { return }
+
+  if segment.is_complete {
+    tag = segment.tag else return @refuse(segment.fault_at_start(:unknown_tag))
+    if not @follow(tag, segment.start) { return }
+  }
+
+  if segment.flaw() is some(fault) { return @refuse(fault) }
+  if segment.tag == :closing and @closing_fault(segment) is some(fault) { @refuse(fault) }
+}
+
+// Refuses the message because its closing segment should have come at this offset, and didn't.
+pub fn Message.interrupt(edit self, offset: Int) {
+  @segment_count += 1
+  @refuse(Fault { problem: :missing_segment(:closing), spot: Spot { byte: offset } })
+}
+
+// The verdict on a message that has been closed or interrupted.
+pub fn Message.verdict(self) -> Verdict {
+  if @finding is some(finding) { return :refused(finding) }
+  :accepted(@walk.total(:vessel), @walk.total(:container), @walk.total(:goods))
+}
+
+// Gives the latest segment to a loop, or else refuses the message and returns false.
+fn Message.follow(edit self, tag: Tag, start: Int) -> Bool {
+  spot = Spot { byte: start }
+  refusal = @walk.step(tag) else return true
+  match refusal {
+    :misplaced => @refuse(Fault { problem: :misplaced_segment(tag), spot })
+    :missing(due, owner) => @refuse_in(owner, Fault { problem: :missing_segment(due), spot })
+  }
+
+  false
+}
+
+fn Message.closing_fault(self, closing: Segment) -> Fault? {
+  if closing.count_fault(@segment_count) is some(fault) { return fault }
+
+  repeated = closing.values[1]
+  if @reference is some(reference) and reference.bytes() == repeated.bytes() { return none }
+  Fault { problem: :wrong_reference, spot: Spot { byte: repeated.start, element: 2 } }
+}
+
+fn Message.refuse(edit self, fault: Fault) { @refuse_in(@walk.innermost(), fault) }
+
+fn Message.refuse_in(edit self, owner: Loop, fault: Fault) {
+  if @finding is none {
+    @finding = Finding { fault, segment: @segment_count, place: @walk.place(owner) }
+  }
+}
