@@ -1,0 +1,113 @@
+// Checks a stream of batches as it arrives. All of its state has a fixed size.
+
+must only panic explicitly
+
+import ./acks { Ack }
+import ./batches { Batch }
+import ./segments { Segment }
+import ./syntax { Syntax }
+
+// The most bytes that `feed` has to see at once.
+pub const lookahead = syntax.header_size
+
+pub type Checker {
+  offset: Int = 0,  // of the next byte to be read
+  batch_count: Int = 0,
+  reading: Reading? = none,   // none before a header, and after a FIN
+  is_skipping: Bool = false,  // whether a missing header has been reported since the last one
+}
+
+type Reading { syntax: Syntax, batch: Batch, segment: Segment? = none }
+
+pub fn Checker.new() -> Checker { Checker {} }
+
+// Reads the next part of the input, and returns how many of its bytes were used. The rest, which
+// are fewer than `lookahead`, have to be passed again with what follows them.
+pub fn Checker.feed(edit self, bytes: [u8], is_last: Bool, emit: fn(Ack)) -> Size {
+  claim result <= bytes.size
+
+  var at: Size = 0
+  while at < bytes.size {
+    used = @advance(bytes[at..], is_last, emit) else break
+    at += used
+    @offset += used
+  }
+
+  if is_last { @finish(emit) }
+  at
+}
+
+// Reads a blank, a header or part of a segment, and returns its size. Returns none if it takes more
+// input to tell which comes next.
+fn Checker.advance(edit self, rest: [u8], is_last: Bool, emit: fn(Ack)) -> Size? {
+  require rest.size > 0
+  claim if result is some(used) { used <= rest.size }
+
+  if @reading is some(reading) and reading.segment is not none { return @scan_segment(rest, emit) }
+  if syntax.is_blank(rest[0]) { return 1 }
+
+  if @expects_header() {
+    if syntax.read_header(rest) is some(declared) {
+      @begin_batch(declared, emit)
+      return syntax.header_size
+    }
+
+    if not is_last and syntax.may_become_header(rest) { return none }
+  }
+
+  edit reading = @reading else {
+    @report_no_header(emit)
+    return 1
+  }
+
+  if not is_last and rest.size < segments.head_size { return none }
+  reading.segment = Segment(rest, @offset, reading.syntax)
+  @scan_segment(rest, emit)
+}
+
+fn Checker.expects_header(self) -> Bool {
+  reading = @reading else return true
+  reading.batch.may_end_here()
+}
+
+fn Checker.scan_segment(edit self, rest: [u8], emit: fn(Ack)) -> Size {
+  claim result <= rest.size
+
+  edit reading = @reading else panic("a batch is open")
+  edit segment = reading.segment else panic("a segment has begun")
+  used = segment.scan(rest, reading.syntax)
+  if segment.is_complete {
+    end = segment.next.byte
+    reading.batch.add(segment, emit)
+    reading.segment = none
+    if reading.batch.is_closed() { @end_batch(end, emit) }
+  }
+
+  used
+}
+
+fn Checker.begin_batch(edit self, declared: Syntax, emit: fn(Ack)) {
+  @end_batch(@offset, emit)
+  @batch_count += 1
+  @reading = Reading { syntax: declared, batch: Batch(@batch_count) }
+  @is_skipping = false
+}
+
+fn Checker.end_batch(edit self, offset: Int, emit: fn(Ack)) {
+  edit reading = @reading else return
+  if reading.segment is some(unfinished) { reading.batch.add(unfinished, emit) }
+  reading.batch.finish(offset, emit)
+  @reading = none
+}
+
+fn Checker.report_no_header(edit self, emit: fn(Ack)) {
+  if not @is_skipping { emit(:no_header(@offset)) }
+  @is_skipping = true
+}
+
+fn Checker.finish(edit self, emit: fn(Ack)) {
+  @end_batch(@offset, emit)
+
+  // An empty transfer mustn't look like one that went well.
+  if @batch_count == 0 { @report_no_header(emit) }
+}

@@ -1,0 +1,94 @@
+import ./helpers { check }
+
+const header = "CMF?:+'"
+const body = "DAT'VSL'POL'POD'CON'WGT'"
+const good = "MSG+A'{body}END+8+A'"  // 38 bytes
+const other_batch = "CMF\\^|~MSG|B'?~DAT~VSL|+:\\~~POL~POD~CON~WGT~END|8|B'?~FIN|1~"
+
+fn accepted(number: Str, reference: Str = "A") -> Text {
+  "accepted message={number} ref={reference} vessels=1 containers=1 goods=0"
+}
+
+// The problem and position of a segment that's missing.
+fn lacks(tag: Str, byte: Int, segment: Int?) -> Text {
+  numbered = if segment is some(number) { " segment={number}" } else { "" }
+  "problem=missing-segment expected={tag} byte={byte}{numbered} element=0 component=1"
+}
+
+test "each batch is read with its own separators" {
+  expect check("{header}{good}{good}FIN+2'{other_batch}{header}FIN+0'") == [
+    accepted("1.1"),
+    accepted("1.2"),
+    "closed batch=1 accepted=2 refused=0",
+    accepted("2.1", "B'?"),
+    "closed batch=2 accepted=1 refused=0",
+    "closed batch=3 accepted=0 refused=0",
+  ]
+}
+
+test "blanks between segments are ignored, and a line end can be the terminator" {
+  terminator = each("'\r\n \t", "\n", "\r\n", "\n\n")
+  expect check("\n{header}{good}FIN+1'".replace("'", terminator))
+    == [accepted("1.1"), "closed batch=1 accepted=1 refused=0"]
+}
+
+test "a stray part of an envelope doesn't spoil the next message" {
+  stray = each("FIN+1'", header, "CMF+:?'", "CMF\\^|~", "FIN+1'CMF+1'", "MSG+B'", "END'", "NTE+?'")
+  lines = check("{header}MSG+A'{body}{stray}END+9+A'{good}FIN+2'")
+  expect lines[0].starts_with("refused message=1.1 ")
+  expect lines[lines.size - 2] == accepted("1.{lines.size - 1}")
+}
+
+test "a message with no END is refused where the next one opens" {
+  expect check("{header}MSG+A'{good}FIN+2'") == [
+    "refused message=1.1 ref=A {lacks("END", 13, 2)}",
+    accepted("1.2"),
+    "closed batch=1 accepted=1 refused=1",
+  ]
+}
+
+test "a last message with no END doesn't hide the next batch" {
+  expect check("{header}MSG+A'FIN+1'\n{other_batch}") == [
+    "refused message=1.1 ref=A {lacks("END", 13, 2)}",
+    "closed batch=1 accepted=0 refused=1",
+    accepted("2.1", "B'?"),
+    "closed batch=2 accepted=1 refused=0",
+  ]
+}
+
+test "a message whose MSG is damaged still gets an acknowledgment" {
+  expect check("{header}MSX+A'{body}END+8+A'{good}FIN+2'") == [
+    "refused message=1.1 {lacks("MSG", 7, 1)}",
+    accepted("1.2"),
+    "closed batch=1 accepted=1 refused=1",
+  ]
+}
+
+test "a batch needs its FIN, with the right count" {
+  (ending, fault) = each(
+    ("", lacks("FIN", 45, none)),
+    (other_batch, lacks("FIN", 45, none)),
+    ("FIN+2'", "problem=wrong-count expected=1 byte=49 element=1 component=1"),
+    ("FIN+1", "problem=cut-short byte=50 element=1 component=1"),
+    ("FIN'", "problem=missing-value byte=48 element=1 component=1"),
+  )
+  expect check("{header}{good}{ending}")[..2]
+    == [accepted("1.1"), "broken batch=1 accepted=1 refused=0 {fault}"]
+}
+
+test "input that's cut short anywhere is reported" {
+  input = "{header}{good}FIN+1'"
+  size = each(0..input.size)
+  lines = check(input.bytes[..size])
+  expect lines.has(accepted("1.1")) == (size >= 45)
+  expect lines[lines.size - 1].starts_with(if size < 7 { "skipped " } else { "broken " })
+}
+
+test "input with no header is skipped as far as the next one" {
+  expect check("") == ["skipped problem=no-header byte=0"]
+  expect check("CMF?:++{good}{header}FIN+0' {good}") == [
+    "skipped problem=no-header byte=0",
+    "closed batch=1 accepted=0 refused=0",
+    "skipped problem=no-header byte=59",
+  ]
+}
