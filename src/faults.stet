@@ -4,16 +4,16 @@ import ./grammar { Tag }
 
 pub type Problem =
   | forbidden_byte  // a control character that the header didn't declare
-  | bad_escape  // an escape character before a byte that needs none
-  | missing_value  // an envelope's segment lacks a value, or has an empty one
-  | extra_value  // an envelope's segment has one element or component too many
-  | long_value  // a value in an envelope's segment is over the limit
-  | cut_short  // the input ends inside a segment
+  | bad_escape      // an escape character before a byte that needs none
+  | missing_value   // an envelope's segment lacks a value, or has an empty one
+  | extra_value     // an envelope's segment has one element or component too many
+  | long_value      // a value in an envelope's segment is over the limit
+  | cut_short       // the input ends inside a segment
   | unknown_tag
   | misplaced_segment(Tag)  // no open loop can take it
-  | missing_segment(Tag)  // this one had to come first
-  | wrong_count(Int)  // it holds the right count
-  | wrong_reference  // a message's closing segment doesn't repeat its reference
+  | missing_segment(Tag)    // this one had to come first
+  | wrong_count(Int)        // it holds the right count
+  | wrong_reference         // a message's closing segment doesn't repeat its reference
 
 // `byte` counts from 0 at the start of the input. Element 0 is the segment's tag, the others count
 // from 1, and so do an element's components.

@@ -9,21 +9,21 @@ pub type ValueCount = Int where 1 <= it <= max_values
 
 // Only the values of the envelope's segments are read. Any other segment may hold any values.
 pub table Tag | code: Str | value_count: ValueCount? {
-  opening   | "MSG" | 1
-  date      | "DAT" | none
-  party     | "PTY" | none
-  vessel    | "VSL" | none
-  loading   | "POL" | none
-  discharge | "POD" | none
-  reference | "REF" | none
-  container | "CON" | none
-  seal      | "SEL" | none
-  goods     | "GDS" | none
-  weight    | "WGT" | none
-  hazard    | "DGR" | none
-  note      | "NTE" | none
-  closing   | "END" | 2
-  batch_end | "FIN" | 1
+  opening     | "MSG"     | 1
+  date        | "DAT"     | none
+  party       | "PTY"     | none
+  vessel      | "VSL"     | none
+  loading     | "POL"     | none
+  discharge   | "POD"     | none
+  reference   | "REF"     | none
+  container   | "CON"     | none
+  seal        | "SEL"     | none
+  goods       | "GDS"     | none
+  weight      | "WGT"     | none
+  hazard      | "DGR"     | none
+  note        | "NTE"     | none
+  closing     | "END"     | 2
+  batch_end   | "FIN"     | 1
 }
 
 // Each loop is nested in the one before it, so its position here is its depth in the stack.

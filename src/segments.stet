@@ -23,8 +23,8 @@ pub fn Value.bytes(self) -> [u8] { @buffer[..@size] }
 pub type Segment {
   pub readonly tag: Tag?,  // none if it's not in the table
   pub readonly start: Int,
-  pub readonly next: Spot,            // where the next byte will be
-  fault: Fault? = none,  // the first in its bytes
+  pub readonly next: Spot,  // where the next byte will be
+  fault: Fault? = none,     // the first in its bytes
   pub readonly values: [Value; max_values] = [Value {}; max_values],
   pub readonly is_complete: Bool = false,
   value_count: ValueCount?,
