@@ -1,4 +1,6 @@
-import ./helpers { check }
+import ./helpers { check, check_in_pieces }
+import ./maker { Maker }
+import ./model
 
 const header = "CMF?:+'"
 const body = "DAT'VSL'POL'POD'CON'WGT'"
@@ -91,4 +93,47 @@ test "input with no header is skipped as far as the next one" {
     "closed batch=1 accepted=0 refused=0",
     "skipped problem=no-header byte=59",
   ]
+}
+
+test "every tag, after every prefix of a full message, is judged as the model does" {
+  full = "MSG+A DAT PTY PTY VSL POL POD REF CON SEL GDS WGT DGR REF NTE GDS WGT WGT NTE NTE NTE"
+  prefix = full.words().list()[..each(1..=21)].join("'")
+  for next in model.codes.words() {
+    input = "{header}{prefix}'{next}+1'END+{prefix.count("'") + 3}+A'FIN+1'"
+    expect check(input) == model.expected_lines(input)
+  }
+}
+
+test "batches with no fault are accepted, whatever their separators" (seed: u32) {
+  var maker = Maker(seed)
+  input = maker.batches()
+  lines = check(input)
+  expect lines == model.expected_lines(input)
+  expect lines.all(line => line.starts_with("accepted ") or line.starts_with("closed "))
+}
+
+test "damaged batches are judged as the model does, in pieces of any size" (
+  seed: u32,
+  piece_size: u8,
+) {
+  var maker = Maker(seed)
+  input = maker.damaged(maker.batches())
+  expected = model.expected_lines(input)
+  expect check(input) == expected
+  expect check_in_pieces(input, Int(piece_size) + 1) == expected
+}
+
+// This doesn't rely on the model, which could share a mistake in the rules.
+test "nothing inside a closed message gets the next one refused" (seed: u32) {
+  var maker = Maker(seed)
+  var inside = maker.damaged(maker.body().join(""))
+
+  // After a stray END, a FIN or a header is outside the message, and so it's a real one. A FIN
+  // with a header after it is always real. Those end the batch, which the rule doesn't cover.
+  if inside.contains("END") { inside = inside.replace("FIN", "FIX").replace("CMF", "CMX") }
+  if inside.contains("FIN") { inside = inside.replace("CMF", "CMX") }
+
+  // The x uses up any escape character that the damage ends with.
+  lines = check(concat([header, "MSG+B'", inside, "x'END+1+B'", good, "FIN+2'"]))
+  expect lines[lines.size - 2] == accepted("1.{lines.size - 1}")
 }

@@ -1,0 +1,266 @@
+// A slow and plain reading of the format in README.md, which shares no code with the checker. It
+// holds the whole input, and follows loops by recursive descent.
+
+data Part { tag: Text, is_required: Bool, repeats: Bool, name: Text = "", inner: List<Part> = [] }
+
+fn once(tag: Str) -> Part { Part { tag, is_required: true, repeats: false } }
+fn maybe(tag: Str) -> Part { Part { tag, is_required: false, repeats: false } }
+fn many(tag: Str) -> Part { Part { tag, is_required: false, repeats: true } }
+
+fn message_parts() -> List<Part> {
+  goods = Part {
+    ..many("GDS"),
+    name: "goods",
+    inner: [once("WGT"), many("DGR"), many("REF"), maybe("NTE")],
+  }
+
+  container = Part {
+    ..many("CON"),
+    is_required: true,
+    name: "container",
+    inner: [many("SEL"), goods, once("WGT"), maybe("NTE")],
+  }
+
+  vessel = Part {
+    ..many("VSL"),
+    is_required: true,
+    name: "vessel",
+    inner: [once("POL"), once("POD"), many("REF"), container, maybe("NTE")],
+  }
+
+  [once("DAT"), many("PTY"), vessel, maybe("NTE"), once("END")]
+}
+
+pub const codes = "MSG DAT PTY VSL POL POD REF CON SEL GDS WGT DGR NTE END FIN"
+
+data Flaw { problem: Text, byte: Int, element: Int = 0, component: Int = 1 }
+
+fn Flaw.text(self, segment: Str = "") -> Text {
+  " problem={@problem} byte={@byte}{segment} element={@element} component={@component}"
+}
+
+data Element { start: Int, value: List<u8> = [] }
+data Segment { tag: Text, elements: List<Element>, end: Int, flaw: Flaw?, is_cut: Bool }
+
+fn Segment.start(self) -> Int { @elements[0].start }
+
+fn read_segment(input: [u8], start: Int, declared: [u8]) -> Segment {
+  tag = codes.words().first_where(code => {
+    declared[2..].any(separator => input[start..].starts_with(concat([code, [separator]])))
+  }) else ""
+
+  kept = if tag == "END" { 2 } else if tag == "MSG" or tag == "FIN" { 1 } else { 0 }
+
+  var elements: List<Element> = [Element { start }], flaws = List<Flaw>(), component = 1, at = start
+  while at < input.size {
+    byte = input[at]
+    element = elements.size - 1
+    is_kept = 1 <= element <= kept
+    here = Flaw { problem: "", byte: at, element, component }
+    if byte == declared[1] {
+      component += 1
+      if kept > 0 {
+        flaws.push(Flaw { ..here, problem: "extra-value", component })
+      }
+    } else if byte == declared[2] or byte == declared[3] {
+      if is_kept and elements[element].value.is_empty() {
+        flaws.push(Flaw { ..here, problem: "missing-value" })
+      }
+
+      next = Flaw { problem: "", byte: at, element: element + 1 }
+      if byte == declared[3] {
+        if element < kept { flaws.push(Flaw { ..next, problem: "missing-value" }) }
+        return Segment { tag, elements, end: at + 1, flaw: flaws.first(), is_cut: false }
+      }
+
+      if kept > 0 and element >= kept { flaws.push(Flaw { ..next, problem: "extra-value" }) }
+      elements.push(Element { start: at + 1 })
+      component = 1
+    } else {
+      if byte == declared[0] {
+        at += 1
+        if at == input.size { break }
+        if not declared.has(input[at]) { flaws.push(Flaw { ..here, problem: "bad-escape" }) }
+      } else if byte < 32 or byte == 127 {
+        flaws.push(Flaw { ..here, problem: "forbidden-byte" })
+      }
+
+      elements[element].value.push(input[at])
+      if is_kept and elements[element].value.size > 35 {
+        flaws.push(Flaw { ..here, problem: "long-value", byte: at })
+      }
+    }
+
+    at += 1
+  }
+
+  flaw = Flaw { problem: "cut-short", byte: input.size, element: elements.size - 1, component }
+  Segment { tag, elements, end: input.size, flaw, is_cut: true }
+}
+
+fn count_flaw(closing: Segment, count: Int) -> Flaw? {
+  element = closing.elements[1]
+  digits = element.value.utf8_lossy()
+  if digits == count.zero_pad(digits.size) { return none }
+  Flaw { problem: "wrong-count expected={count}", byte: element.start, element: 1 }
+}
+
+type Refused { text: Text }
+
+// A message's segments, the index of the next one, and where the message stops.
+data Descent { segments: List<Segment>, at: Int, end: Int }
+
+fn Descent.refusal(self, flaw: Flaw, path: [Text]) -> Refused {
+  place = if path.is_empty() { "" } else { " in={path.join("/")}" }
+  Refused { text: flaw.text(" segment={@at + 1}") + place }
+}
+
+// Fails unless the next segment is whole, and has a tag that some open loop still permits.
+fn Descent.look(self, permitted: [Part], path: [Text]) {
+  unclosed = "missing-segment expected=END"
+  segment = @segments.get(@at) else fail @refusal(Flaw { problem: unclosed, byte: @end }, path)
+  here = Flaw { problem: unclosed, byte: segment.start() }
+  if segment.tag == "FIN" { fail @refusal(here, path) }
+  if segment.is_cut and segment.flaw is some(flaw) { fail @refusal(flaw, path) }
+  if segment.tag == "" { fail @refusal(Flaw { ..here, problem: "unknown-tag" }, path) }
+  if not permitted.any(part => part.tag == segment.tag) {
+    fail @refusal(Flaw { ..here, problem: "misplaced-segment found={segment.tag}" }, path)
+  }
+}
+
+// Takes all that a loop can. `outer` is what the loops around it would take afterward.
+fn Descent.take_loop(edit self, parts: [Part], outer: [Part], path: [Text]) fails Refused {
+  for index, part in parts {
+    var count = 0
+    while (count == 0 or part.repeats) and @segments[@at].tag == part.tag {
+      count += 1
+      permitted = parts[if part.repeats { index } else { index + 1 }..] + outer
+      inner_path = if part.name == "" { copy path } else { path + ["{part.name}:{count}"] }
+      if @segments[@at].flaw is some(flaw) { fail @refusal(flaw, inner_path) }
+      if part.tag == "END" { return }
+      @at += 1
+      @look(part.inner + permitted, inner_path)
+      @take_loop(part.inner, permitted, inner_path)
+    }
+
+    if count == 0 and part.is_required {
+      flaw = Flaw { problem: "missing-segment expected={part.tag}", byte: @segments[@at].start() }
+      fail @refusal(flaw, path)
+    }
+  }
+}
+
+// Returns the totals of a message that's accepted.
+fn judge(segments: [Segment], end: Int) -> Text {
+  var descent = Descent { segments, at: 0, end }
+  first = segments[0]
+  if first.tag != "MSG" and not first.is_cut {
+    fail descent.refusal(Flaw { problem: "missing-segment expected=MSG", byte: first.start() }, [])
+  }
+
+  if first.flaw is some(flaw) { fail descent.refusal(flaw, []) }
+  descent.at = 1
+  descent.look(message_parts(), [])
+  descent.take_loop(message_parts(), [], [])
+
+  closing = segments[segments.size - 1]
+  if count_flaw(closing, segments.size) is some(flaw) { fail descent.refusal(flaw, []) }
+  if closing.elements[2].value != first.elements[1].value {
+    fail descent.refusal(
+      Flaw { problem: "wrong-reference", byte: closing.elements[2].start, element: 2 },
+      [],
+    )
+  }
+
+  totals = ["VSL", "CON", "GDS"].map(tag => segments.count(segment => segment.tag == tag))
+  " vessels={totals[0]} containers={totals[1]} goods={totals[2]}"
+}
+
+fn message_line(name: Str, segments: [Segment], end: Int) -> Text {
+  var label = "message={name}"
+  if segments[0].tag == "MSG" and segments[0].flaw is none {
+    label += " ref="
+      + segments[0].elements[1].value
+        .map(byte => {
+          if byte <= 32 or byte >= 127 or "%=".has(byte) {
+            "%{byte.hex(2)}"
+          } else {
+            "{Char(byte)}"
+          }
+        })
+        .join("")
+  }
+
+  totals = judge(segments, end) catch refused { return "refused {label}{refused.text}" }
+  "accepted {label}{totals}"
+}
+
+fn is_header(bytes: [u8]) -> Bool {
+  bytes.size >= 7
+    and bytes.starts_with("CMF")
+    and Set.of(bytes[3..7]).size == 4
+    and bytes[3..7].all(
+      byte => byte < 128 and byte != ' ' and not byte.is_letter() and not byte.is_digit()
+    )
+}
+
+fn after_blanks(input: [u8], from: Int) -> Int {
+  var at = from
+  while at < input.size and " \t\r\n".has(input[at]) { at += 1 }
+  at
+}
+
+// Reads the batch whose header is at `at`, and moves `at` to its end.
+fn batch_lines(input: [u8], edit at: Int, number: Int) -> List<Text> {
+  declared = input[at + 3..at + 7]
+  var lines = List<Text>(), open = List<Segment>(), trailer: Segment? = none
+  at = after_blanks(input, at + 7)
+  while at < input.size {
+    if (open.is_empty() or trailer is not none) and is_header(input[at..]) { break }
+    segment = read_segment(input, at, declared)
+    at = after_blanks(input, segment.end)
+    trailer = if segment.tag == "FIN" { segment } else { none }
+    if segment.tag == "FIN" and open.is_empty() { break }
+
+    if segment.tag == "MSG" and not open.is_empty() {
+      lines.push(message_line("{number}.{lines.size + 1}", open, segment.start()))
+      open.clear()
+    }
+
+    open.push(segment)
+    if segment.tag == "END" {
+      lines.push(message_line("{number}.{lines.size + 1}", open, at))
+      open.clear()
+    }
+  }
+
+  if not open.is_empty() {
+    lines.push(message_line("{number}.{lines.size + 1}", open, at))
+  }
+
+  accepted = lines.count(line => line.starts_with("accepted"))
+  summary = "batch={number} accepted={accepted} refused={lines.size - accepted}"
+  fault = if trailer is some(closing) {
+    closing.flaw else count_flaw(closing, lines.size)
+  } else {
+    Flaw { problem: "missing-segment expected=FIN", byte: at }
+  }
+
+  lines + [if fault is some(flaw) { "broken {summary}{flaw.text()}" } else { "closed {summary}" }]
+}
+
+pub fn expected_lines(input: [u8]) -> List<Text> {
+  var lines = List<Text>(), batches = 0, at = after_blanks(input, 0)
+  if at == input.size { lines.push("skipped problem=no-header byte={at}") }
+  while at < input.size {
+    if is_header(input[at..]) {
+      batches += 1
+      lines.append(batch_lines(input, edit at, batches))
+    } else {
+      lines.push("skipped problem=no-header byte={at}")
+      while at < input.size and not is_header(input[at..]) { at += 1 }
+    }
+  }
+
+  lines
+}
