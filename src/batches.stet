@@ -6,6 +6,7 @@ import ./acks { Ack, BatchAck, MessageAck }
 import ./faults { Fault, Spot }
 import ./messages { Message }
 import ./segments { Segment }
+import ./syntax { Syntax }
 
 pub type Batch {
   number: Int,
@@ -37,6 +38,15 @@ pub fn Batch.add(edit self, segment: Segment, emit: fn(Ack)) {
   if segment.tag == :opening { @abandon_message(segment.start, emit) }
   if edit @message is some(open) { open.add(segment) } else { @message = Message(segment) }
   if segment.tag == :closing { @acknowledge_message(emit) }
+}
+
+// Passes the open message as many segments as its fast path can take, and returns their size.
+pub fn Batch.add_run(edit self, bytes: [u8], offset: Int, separators: Syntax) -> Size {
+  claim result <= bytes.size
+
+  if @trailer is not none { return 0 }
+  edit open = @message else return 0
+  open.add_run(bytes, offset, separators)
 }
 
 // Ends the batch at this offset, whether or not it was closed.

@@ -37,8 +37,8 @@ pub fn Checker.feed(edit self, bytes: [u8], is_last: Bool, emit: fn(Ack)) -> Siz
   at
 }
 
-// Reads a blank, a header or part of a segment, and returns its size. Returns none if it takes more
-// input to tell which comes next.
+// Reads a blank, a header, a run of segments or part of one, and returns its size. Returns none if
+// it takes more input to tell which comes next.
 fn Checker.advance(edit self, rest: [u8], is_last: Bool, emit: fn(Ack)) -> Size? {
   require rest.size > 0
   claim if result is some(used) { used <= rest.size }
@@ -59,6 +59,9 @@ fn Checker.advance(edit self, rest: [u8], is_last: Bool, emit: fn(Ack)) -> Size?
     @report_no_header(emit)
     return 1
   }
+
+  run_size = reading.batch.add_run(rest, @offset, reading.syntax)
+  if run_size > 0 { return run_size }
 
   if not is_last and rest.size < segments.head_size { return none }
   reading.segment = Segment(rest, @offset, reading.syntax)

@@ -1,6 +1,6 @@
 // What can be wrong with the input, and where.
 
-import ./grammar { Tag }
+import ./tags { Tag }
 
 pub type Problem =
   | forbidden_byte  // a control character that the header didn't declare

@@ -3,28 +3,7 @@
 must only panic explicitly
 
 import arrays
-
-pub const max_values = 2
-pub type ValueCount = Int where 1 <= it <= max_values
-
-// Only the values of the envelope's segments are read. Any other segment may hold any values.
-pub table Tag | code: Str | value_count: ValueCount? {
-  opening     | "MSG"     | 1
-  date        | "DAT"     | none
-  party       | "PTY"     | none
-  vessel      | "VSL"     | none
-  loading     | "POL"     | none
-  discharge   | "POD"     | none
-  reference   | "REF"     | none
-  container   | "CON"     | none
-  seal        | "SEL"     | none
-  goods       | "GDS"     | none
-  weight      | "WGT"     | none
-  hazard      | "DGR"     | none
-  note        | "NTE"     | none
-  closing     | "END"     | 2
-  batch_end   | "FIN"     | 1
-}
+import ./tags { Tag, tag_count }
 
 // Each loop is nested in the one before it, so its position here is its depth in the stack.
 pub type Loop = message | vessel | container | goods
@@ -62,7 +41,6 @@ const rows = [
 ]
 
 const row_count = 19
-const tag_count = 15
 pub const loop_count = 4
 
 type RowIndex = u8 where it < row_count
@@ -115,7 +93,7 @@ pub fn Walk.new() -> Walk {
 
 // Gives a segment to the innermost open loop that can take it, which ends the loops inside that
 // one. A refusal leaves the walk as it was.
-pub fn Walk.step(edit self, tag: Tag) -> Refusal? {
+pub inline fn Walk.step(edit self, tag: Tag) -> Refusal? {
   var skipped: RowIndex? = none
   for depth in reverse 0..=@depth {
     ahead = outlooks[depth][@stack[depth].last]
@@ -133,7 +111,7 @@ pub fn Walk.step(edit self, tag: Tag) -> Refusal? {
   :misplaced
 }
 
-fn Walk.enter(edit self, depth: Depth, index: RowIndex) {
+inline fn Walk.enter(edit self, depth: Depth, index: RowIndex) {
   @stack[depth].last = index
   @depth = depth
   if rows[index].opens is some(inner) {

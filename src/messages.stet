@@ -3,8 +3,10 @@
 must only panic explicitly
 
 import ./faults { Fault, Spot }
-import ./grammar { Loop, Place, Tag, Walk }
+import ./grammar { Loop, Place, Walk }
 import ./segments { Segment, Value }
+import ./syntax { Syntax }
+import ./tags { Tag }
 
 pub type Verdict = accepted(vessels: Int, containers: Int, goods: Int) | refused(Finding)
 
@@ -46,6 +48,24 @@ pub fn Message.add(edit self, segment: Segment) {
   if segment.tag == :closing and @closing_fault(segment) is some(fault) { @refuse(fault) }
 }
 
+// The fast path, which does what `add` would for a run of whole, clean segments that aren't part of
+// an envelope. `bytes` starts between segments, at this offset. Returns how many bytes it took.
+pub simd fn Message.add_run(edit self, bytes: [u8], offset: Int, separators: Syntax) -> Size {
+  claim result <= bytes.size
+
+  var at: Size = 0
+  loop {
+    while at < bytes.size and syntax.is_blank(bytes[at]) { at += 1 }
+    tag = segments.read_tag(bytes[at..], separators) else return at
+    if tag.value_count is not none { return at }
+    end = segments.find_clean_end(bytes, at, separators) else return at
+
+    @segment_count += 1
+    if @finding is none { _ = @follow(tag, offset + at) }
+    at = end
+  }
+}
+
 // Refuses the message because its closing segment should have come at this offset, and didn't.
 pub fn Message.interrupt(edit self, offset: Int) {
   @segment_count += 1
@@ -59,7 +79,7 @@ pub fn Message.verdict(self) -> Verdict {
 }
 
 // Gives the latest segment to a loop, or else refuses the message and returns false.
-fn Message.follow(edit self, tag: Tag, start: Int) -> Bool {
+inline fn Message.follow(edit self, tag: Tag, start: Int) -> Bool {
   spot = Spot { byte: start }
   refusal = @walk.step(tag) else return true
   match refusal {

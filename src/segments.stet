@@ -3,8 +3,8 @@
 must only panic explicitly
 
 import ./faults { Fault, Problem, Spot }
-import ./grammar { Tag, ValueCount, max_values }
-import ./syntax { Syntax }
+import ./syntax { Syntax, block_size }
+import ./tags { Tag, ValueCount, max_values }
 
 // A tag and the separator after it.
 pub const head_size = 4
@@ -39,13 +39,31 @@ pub fn Segment.new(head: [u8], start: Int, syntax: Syntax) -> Segment {
 }
 
 // Returns the tag of the segment that `bytes` starts with, if it's one of the table's.
-pub fn read_tag(bytes: [u8], syntax: Syntax) -> Tag? {
+pub inline fn read_tag(bytes: [u8], syntax: Syntax) -> Tag? {
   if bytes.size < head_size or syntax.class_of(bytes[3]) is not :element | :terminator {
     return none
   }
 
-  for tag in Tag.all {
-    if bytes[..3] == tag.code.bytes { return tag }
+  tags.find(bytes.load_le32(0) & 0xff_ffff)
+}
+
+// Finds the end of the segment at `start`, a block of bytes at a time. Returns none if its bytes
+// have a fault, or if it runs into the last block of `bytes`. Such a segment needs `scan`.
+pub inline fn find_clean_end(bytes: [u8], start: Size, syntax: Syntax) -> Size? {
+  var at = start
+  while at + block_size < bytes.size {
+    stops = syntax.stops(bytes, at)
+    if stops == 0 {
+      at += block_size
+      continue
+    }
+
+    at += stops.trailing_zeros()
+    match syntax.class_of(bytes[at]) {
+      :terminator => return at + 1
+      :escape if syntax.is_declared(bytes[at + 1]) => at += 2
+      else => return none
+    }
   }
 
   none

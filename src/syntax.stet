@@ -6,17 +6,33 @@
 
 must not panic
 
+import masks
+
 const magic = "CMF"
 pub const header_size = 7
+pub const block_size = 32
 
 pub type Class = plain | forbidden | escape | component | element | terminator
 
-pub type Syntax { classes: [Class; 256] }
+// Vector code compares with the four separators directly, and the rest looks bytes up in `classes`.
+pub type Syntax { classes: [Class; 256], escape: u8, component: u8, element: u8, terminator: u8 }
 
 pub fn Syntax.class_of(self, byte: u8) -> Class { @classes[byte] }
 
 // Whether this is one of the four bytes that the header declared.
 pub fn Syntax.is_declared(self, byte: u8) -> Bool { @classes[byte] is not :plain | :forbidden }
+
+// Returns a bit for each of the `block_size` bytes from `at` that's a terminator, an escape
+// character or forbidden.
+pub inline fn Syntax.stops(self, bytes: [u8], at: Size) -> u32 {
+  require at + block_size <= bytes.size
+
+  masks.bitmask_x32(lane => {
+    byte = bytes[at + lane]
+    is_forbidden = ((byte < 32) | (byte == 127)) & (byte != @component) & (byte != @element)
+    is_forbidden | (byte == @terminator) | (byte == @escape)
+  })
+}
 
 // Reads the header that `bytes` starts with. Returns none if it doesn't start with one.
 pub fn read_header(bytes: [u8]) -> Syntax? {
@@ -38,7 +54,11 @@ pub fn read_header(bytes: [u8]) -> Syntax? {
   are_distinct =
     classes[escape] == :escape and classes[component] == :component and classes[element] == :element
 
-  if are_allowed and are_distinct { Syntax { classes } } else { none }
+  if are_allowed and are_distinct {
+    Syntax { classes, escape, component, element, terminator }
+  } else {
+    none
+  }
 }
 
 // Whether `bytes` is too short to be a header, but more input might make it one.

@@ -22,3 +22,13 @@ test "only the start of a header is worth waiting for" {
   expect may_become_header(each("", "C", "CMF", "CMF?:+"))
   expect not may_become_header(each("CON", "FIN+1'", "CMF?:+'"))
 }
+
+test "the vector test agrees with the table, for every byte" {
+  syntax =
+    read_header(each("CMF?:+'", "CMF\t\r\n~", "CMF~|\t\n")) else panic("a good header was refused")
+  bytes = List.filled_by(256, i => u8(i))
+  for byte in bytes {
+    is_set = (syntax.stops(bytes, byte / 32 * 32) >> (byte % 32)) & 1 == 1
+    expect is_set == (syntax.class_of(byte) is :terminator | :escape | :forbidden)
+  }
+}

@@ -1,0 +1,62 @@
+// The kinds of segment, and a perfect hash table that finds one by its three letters.
+
+must only panic explicitly
+
+pub const tag_count = 15
+pub const max_values = 2
+pub type ValueCount = Int where 1 <= it <= max_values
+
+// Only the values of the envelope's segments are read. Any other segment may hold any values.
+pub table Tag | code: Str | value_count: ValueCount? {
+  opening     | "MSG"     | 1
+  date        | "DAT"     | none
+  party       | "PTY"     | none
+  vessel      | "VSL"     | none
+  loading     | "POL"     | none
+  discharge   | "POD"     | none
+  reference   | "REF"     | none
+  container   | "CON"     | none
+  seal        | "SEL"     | none
+  goods       | "GDS"     | none
+  weight      | "WGT"     | none
+  hazard      | "DGR"     | none
+  note        | "NTE"     | none
+  closing     | "END"     | 2
+  batch_end   | "FIN"     | 1
+}
+
+// Finds the tag whose letters are the low three bytes of a little-endian word.
+pub inline fn find(letters: u32) -> Tag? {
+  slot = slots[slot_of(letters, multiplier)]
+  if slot.letters == letters { slot.tag } else { none }
+}
+
+const slot_bits = 5
+
+data Slot { letters: u32 = 0, tag: Tag? = none }
+
+// Both are worked out when the program is built, so a new tag needs no change here.
+const multiplier = find_multiplier()
+const slots = fill_slots(multiplier) else panic("the multiplier has been tried")
+
+fn slot_of(letters: u32, factor: u32) -> u32 { (letters *% factor) >> (32 - slot_bits) }
+
+// Returns none if two tags would share a slot.
+fn fill_slots(factor: u32) -> [Slot; 1 << slot_bits]? {
+  var filled = [Slot {}; 1 << slot_bits]
+  for tag in Tag.all {
+    letters = u32.wrap(tag.code.bytes.load_le64_padded())
+    edit slot = filled[slot_of(letters, factor)]
+    if slot.tag is not none { return none }
+    slot = Slot { letters, tag }
+  }
+
+  filled
+}
+
+fn find_multiplier() -> u32 {
+  golden_ratio: u32 = 0x9e37_79b9
+  var factor = golden_ratio
+  while fill_slots(factor) is none { factor = factor +% golden_ratio }
+  factor
+}
