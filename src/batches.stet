@@ -11,8 +11,8 @@ import ./syntax { Syntax }
 pub type Batch {
   number: Int,
   message: Message? = none,  // the one that's open
-  accepted: Int = 0,
-  refused: Int = 0,
+  accepted: Size = 0,
+  refused: Size = 0,
   trailer: Segment? = none,  // the latest segment, if it's a FIN
 }
 
@@ -41,7 +41,7 @@ pub fn Batch.add(edit self, segment: Segment, emit: fn(Ack)) {
 }
 
 // Passes the open message as many segments as its fast path can take, and returns their size.
-pub fn Batch.add_run(edit self, bytes: [u8], offset: Int, separators: Syntax) -> Size {
+pub fn Batch.add_run(edit self, bytes: [u8], offset: Size, separators: Syntax) -> Size {
   claim result <= bytes.size
 
   if @trailer is not none { return 0 }
@@ -50,7 +50,7 @@ pub fn Batch.add_run(edit self, bytes: [u8], offset: Int, separators: Syntax) ->
 }
 
 // Ends the batch at this offset, whether or not it was closed.
-pub fn Batch.finish(edit self, offset: Int, emit: fn(Ack)) {
+pub fn Batch.finish(edit self, offset: Size, emit: fn(Ack)) {
   @abandon_message(offset, emit)
   fault = if @trailer is some(trailer) {
     trailer.flaw() else trailer.count_fault(@accepted + @refused)
@@ -61,7 +61,7 @@ pub fn Batch.finish(edit self, offset: Int, emit: fn(Ack)) {
   emit(:batch(BatchAck { batch: @number, accepted: @accepted, refused: @refused, fault }))
 }
 
-fn Batch.abandon_message(edit self, offset: Int, emit: fn(Ack)) {
+fn Batch.abandon_message(edit self, offset: Size, emit: fn(Ack)) {
   edit open = @message else return
   open.interrupt(offset)
   @acknowledge_message(emit)

@@ -4,6 +4,7 @@ must only panic explicitly
 
 import ./acks { Ack }
 import ./batches { Batch }
+import ./faults
 import ./segments { Segment }
 import ./syntax { Syntax }
 
@@ -11,7 +12,7 @@ import ./syntax { Syntax }
 pub const lookahead = syntax.header_size
 
 pub type Checker {
-  offset: Int = 0,  // of the next byte to be read
+  offset: Size = 0,  // of the next byte to be read
   batch_count: Int = 0,
   reading: Reading? = none,   // none before a header, and after a FIN
   is_skipping: Bool = false,  // whether a missing header has been reported since the last one
@@ -25,12 +26,16 @@ pub fn Checker.new() -> Checker { Checker {} }
 // are fewer than `lookahead`, have to be passed again with what follows them.
 pub fn Checker.feed(edit self, bytes: [u8], is_last: Bool, emit: fn(Ack)) -> Size {
   claim result <= bytes.size
+  claim if is_last { result == bytes.size } else { bytes.size - result < lookahead }
+  claim terminates
 
   var at: Size = 0
   while at < bytes.size {
+    decreases bytes.size - at
+
     used = @advance(bytes[at..], is_last, emit) else break
     at += used
-    @offset += used
+    @offset = faults.offset_after(@offset, used)
   }
 
   if is_last { @finish(emit) }
@@ -41,7 +46,11 @@ pub fn Checker.feed(edit self, bytes: [u8], is_last: Bool, emit: fn(Ack)) -> Siz
 // it takes more input to tell which comes next.
 fn Checker.advance(edit self, rest: [u8], is_last: Bool, emit: fn(Ack)) -> Size? {
   require rest.size > 0
-  claim if result is some(used) { used <= rest.size }
+  claim if result is some(used) {
+    0 < used <= rest.size
+  } else {
+    not is_last and rest.size < lookahead
+  }
 
   if @reading is some(reading) and reading.segment is not none { return @scan_segment(rest, emit) }
   if syntax.is_blank(rest[0]) { return 1 }
@@ -74,7 +83,8 @@ fn Checker.expects_header(self) -> Bool {
 }
 
 fn Checker.scan_segment(edit self, rest: [u8], emit: fn(Ack)) -> Size {
-  claim result <= rest.size
+  require rest.size > 0
+  claim 0 < result <= rest.size
 
   edit reading = @reading else panic("a batch is open")
   edit segment = reading.segment else panic("a segment has begun")
@@ -96,7 +106,7 @@ fn Checker.begin_batch(edit self, declared: Syntax, emit: fn(Ack)) {
   @is_skipping = false
 }
 
-fn Checker.end_batch(edit self, offset: Int, emit: fn(Ack)) {
+fn Checker.end_batch(edit self, offset: Size, emit: fn(Ack)) {
   edit reading = @reading else return
   if reading.segment is some(unfinished) { reading.batch.add(unfinished, emit) }
   reading.batch.finish(offset, emit)
@@ -113,4 +123,11 @@ fn Checker.finish(edit self, emit: fn(Ack)) {
 
   // An empty transfer mustn't look like one that went well.
   if @batch_count == 0 { @report_no_header(emit) }
+}
+
+// This is here for its claim. On `feed` itself, the claim would also cover the caller's `emit`.
+pub fn feed_silently(edit stream: Checker, bytes: [u8], is_last: Bool) -> Size {
+  claim never allocates
+
+  stream.feed(bytes, is_last, _ => {})
 }

@@ -17,6 +17,11 @@ pub type Problem =
 
 // `byte` counts from 0 at the start of the input. Element 0 is the segment's tag, the others count
 // from 1, and so do an element's components.
-pub data Spot { byte: Int, element: Int = 0, component: Int = 1 }
+pub data Spot { byte: Size, element: Int = 0, component: Int = 1 }
 
 pub data Fault { problem: Problem, spot: Spot }
+
+// Moves an offset forward. It would take years of input to get past the largest Size.
+pub fn offset_after(offset: Size, distance: Size) -> Size {
+  Size.of(offset + distance) else panic("the input is shorter than 64 PiB")
+}

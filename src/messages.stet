@@ -50,7 +50,7 @@ pub fn Message.add(edit self, segment: Segment) {
 
 // The fast path, which does what `add` would for a run of whole, clean segments that aren't part of
 // an envelope. `bytes` starts between segments, at this offset. Returns how many bytes it took.
-pub simd fn Message.add_run(edit self, bytes: [u8], offset: Int, separators: Syntax) -> Size {
+pub simd fn Message.add_run(edit self, bytes: [u8], offset: Size, separators: Syntax) -> Size {
   claim result <= bytes.size
 
   var at: Size = 0
@@ -61,13 +61,13 @@ pub simd fn Message.add_run(edit self, bytes: [u8], offset: Int, separators: Syn
     end = segments.find_clean_end(bytes, at, separators) else return at
 
     @segment_count += 1
-    if @finding is none { _ = @follow(tag, offset + at) }
+    if @finding is none { _ = @follow(tag, faults.offset_after(offset, at)) }
     at = end
   }
 }
 
 // Refuses the message because its closing segment should have come at this offset, and didn't.
-pub fn Message.interrupt(edit self, offset: Int) {
+pub fn Message.interrupt(edit self, offset: Size) {
   @segment_count += 1
   @refuse(Fault { problem: :missing_segment(:closing), spot: Spot { byte: offset } })
 }
@@ -79,7 +79,7 @@ pub fn Message.verdict(self) -> Verdict {
 }
 
 // Gives the latest segment to a loop, or else refuses the message and returns false.
-inline fn Message.follow(edit self, tag: Tag, start: Int) -> Bool {
+inline fn Message.follow(edit self, tag: Tag, start: Size) -> Bool {
   spot = Spot { byte: start }
   refusal = @walk.step(tag) else return true
   match refusal {

@@ -13,7 +13,7 @@ const max_value_size = 35
 
 // One element of an envelope's segment, without its escape characters.
 pub type Value {
-  pub readonly start: Int = 0,
+  pub readonly start: Size = 0,
   buffer: [u8; max_value_size] = [0; max_value_size],
   size: Size = 0,
 } where size <= max_value_size
@@ -22,18 +22,18 @@ pub fn Value.bytes(self) -> [u8] { @buffer[..@size] }
 
 pub type Segment {
   pub readonly tag: Tag?,  // none if it's not in the table
-  pub readonly start: Int,
+  pub readonly start: Size,
   pub readonly next: Spot,  // where the next byte will be
   fault: Fault? = none,     // the first in its bytes
   pub readonly values: [Value; max_values] = [Value {}; max_values],
   pub readonly is_complete: Bool = false,
   value_count: ValueCount?,
-  is_escaped: Bool = false,
+  escape_at: Size? = none,  // the offset of the last byte, if it escapes the next
 }
 
 // Starts a segment at offset `start` of the input. This only looks ahead at `head`, which has at
 // least `head_size` bytes unless the input ends sooner, so pass those bytes to `scan` as well.
-pub fn Segment.new(head: [u8], start: Int, syntax: Syntax) -> Segment {
+pub fn Segment.new(head: [u8], start: Size, syntax: Syntax) -> Segment {
   tag = read_tag(head, syntax)
   Segment { tag, start, next: Spot { byte: start }, value_count: tag?.value_count }
 }
@@ -50,6 +50,8 @@ pub inline fn read_tag(bytes: [u8], syntax: Syntax) -> Tag? {
 // Finds the end of the segment at `start`, a block of bytes at a time. Returns none if its bytes
 // have a fault, or if it runs into the last block of `bytes`. Such a segment needs `scan`.
 pub inline fn find_clean_end(bytes: [u8], start: Size, syntax: Syntax) -> Size? {
+  claim if result is some(end) { start < end <= bytes.size }
+
   var at = start
   while at + block_size < bytes.size {
     stops = syntax.stops(bytes, at)
@@ -72,9 +74,15 @@ pub inline fn find_clean_end(bytes: [u8], start: Size, syntax: Syntax) -> Size? 
 // Reads up to the segment's terminator or the end of `bytes`, and returns how many bytes it read.
 pub fn Segment.scan(edit self, bytes: [u8], syntax: Syntax) -> Size {
   claim result <= bytes.size
+  claim if bytes.size > 0 { result > 0 }
 
   for at, byte in bytes {
-    if @is_escaped { @add_escaped(byte, syntax) } else { @add(byte, syntax) }
+    if @escape_at is some(escape_at) {
+      @add_escaped(byte, escape_at, syntax)
+    } else {
+      @add(byte, syntax)
+    }
+
     @next.byte += 1
     if @is_complete { return at + 1 }
   }
@@ -102,7 +110,7 @@ fn Segment.add(edit self, byte: u8, syntax: Syntax) {
   match syntax.class_of(byte) {
     :plain => @keep(byte)
     :forbidden => @report(:forbidden_byte, @next)
-    :escape => @is_escaped = true
+    :escape => @escape_at = @next.byte
     :component => {
       @next.component += 1
       if @value_count is not none { @report(:extra_value, @next) }
@@ -111,7 +119,9 @@ fn Segment.add(edit self, byte: u8, syntax: Syntax) {
       @end_element()
       if @value_count is some(count) {
         if @next.element > count { @report(:extra_value, @next) }
-        if @value_index() is some(index) { @values[index].start = @next.byte + 1 }
+        if @value_index() is some(index) {
+          @values[index].start = faults.offset_after(@next.byte, 1)
+        }
       }
     }
     :terminator => {
@@ -122,9 +132,9 @@ fn Segment.add(edit self, byte: u8, syntax: Syntax) {
   }
 }
 
-fn Segment.add_escaped(edit self, byte: u8, syntax: Syntax) {
-  @is_escaped = false
-  if not syntax.is_declared(byte) { @report(:bad_escape, Spot { ..@next, byte: @next.byte - 1 }) }
+fn Segment.add_escaped(edit self, byte: u8, escape_at: Size, syntax: Syntax) {
+  @escape_at = none
+  if not syntax.is_declared(byte) { @report(:bad_escape, Spot { ..@next, byte: escape_at }) }
   @keep(byte)
 }
 
