@@ -26,6 +26,10 @@ pub fn Batch.may_end_here(self) -> Bool { @message is none or @trailer is not no
 pub fn Batch.is_closed(self) -> Bool { @message is none and @trailer is not none }
 
 pub fn Batch.add(edit self, segment: Segment, emit: fn(Ack)) {
+  // Whatever came before, an MSG starts a message afresh and an END leaves none open.
+  claim if segment.tag == :opening { @message == Message(segment) }
+  claim if segment.tag == :closing { @message is none }
+
   @trailer = none
   if segment.tag == :batch_end {
     // This refuses an open message but leaves it open, since the FIN may be a stray one, with the
@@ -68,7 +72,9 @@ fn Batch.abandon_message(edit self, offset: Size, emit: fn(Ack)) {
 }
 
 fn Batch.acknowledge_message(edit self, emit: fn(Ack)) {
-  message = @message else panic("a message is open")
+  require @message is some(open) and open.has_verdict()
+
+  message = @message else never
   verdict = message.verdict()
   if verdict is :refused(_) { @refused += 1 } else { @accepted += 1 }
   number = @accepted + @refused

@@ -94,6 +94,33 @@ pub fn Walk.new() -> Walk {
 // Gives a segment to the innermost open loop that can take it, which ends the loops inside that
 // one. A refusal leaves the walk as it was.
 pub inline fn Walk.step(edit self, tag: Tag) -> Refusal? {
+  // It's misplaced only if no open loop can take it.
+  claim (result is some(:misplaced))
+    == every depth in 0..=old @depth { not (old self).can_take(depth, tag) }
+
+  // Otherwise it goes to the innermost that can, unless a required segment would be left out.
+  claim every depth in 0..=old @depth {
+    every index in 0..row_count {
+      if (old self).is_innermost(depth, tag) and (old self).is_nearest(depth, tag, index) {
+        (result is none) == (not (old self).would_skip(depth, index))
+          and if result is none {
+            @stack[depth].last == index and @depth == depth + Int(rows[index].opens is not none)
+          }
+      }
+    }
+  }
+
+  // The loops around that one stay as they were, and one that it opens starts at its beginning.
+  claim if result is none {
+    owner = Int(rows[@stack[@depth].last].owner)
+    @stack[@depth].last == @stack[owner].last
+      and every outer in 0..owner { @stack[outer] == (old @stack)[outer] }
+  } else {
+    self == old self
+  }
+
+  claim if result is none { (old self).permits(tag) }
+
   var skipped: RowIndex? = none
   for depth in reverse 0..=@depth {
     ahead = outlooks[depth][@stack[depth].last]
@@ -109,6 +136,44 @@ pub inline fn Walk.step(edit self, tag: Tag) -> Refusal? {
   }
 
   :misplaced
+}
+
+// Whether the open loop at this depth has a row for the tag that it hasn't passed or used up.
+spec fn Walk.fits(self, depth: Int, tag: Tag, index: Int) -> Bool {
+  last = @stack[depth].last
+  Int(rows[index].owner) == depth
+    and rows[index].tag == tag
+    and (index > last or (index == last and rows[index].repeats))
+}
+
+spec fn Walk.can_take(self, depth: Int, tag: Tag) -> Bool {
+  any index in 0..row_count { @fits(depth, tag, index) }
+}
+
+spec fn Walk.is_innermost(self, depth: Int, tag: Tag) -> Bool {
+  @can_take(depth, tag) and every inner in depth + 1..=@depth { not @can_take(inner, tag) }
+}
+
+spec fn Walk.is_nearest(self, depth: Int, tag: Tag, index: Int) -> Bool {
+  @fits(depth, tag, index) and every earlier in 0..index { not @fits(depth, tag, earlier) }
+}
+
+// Whether taking this row would pass a required one, in its own loop or in a loop that it ends.
+spec fn Walk.would_skip(self, depth: Int, index: Int) -> Bool {
+  any other in 0..row_count {
+    owner = Int(rows[other].owner)
+    rows[other].is_required
+      and depth <= owner <= @depth
+      and other > @stack[owner].last
+      and (owner > depth or other < index)
+  }
+}
+
+// Whether a segment may come next, with no required one left out before it.
+pub spec fn Walk.permits(self, tag: Tag) -> Bool {
+  any depth in 0..=@depth {
+    any index in 0..row_count { @fits(depth, tag, index) and not @would_skip(depth, index) }
+  }
 }
 
 inline fn Walk.enter(edit self, depth: Depth, index: RowIndex) {

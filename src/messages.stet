@@ -18,6 +18,7 @@ pub type Message {
   walk: Walk,
   segment_count: Int = 1,
   finding: Finding? = none,
+  is_closed: Bool = false,  // by a segment with the right count and reference
 }
 
 // Starts a message with its first segment, which ought to be an opening one.
@@ -36,6 +37,18 @@ pub fn Message.new(first: Segment) -> Message {
 
 // Adds any segment after the first, up to and including the closing one.
 pub fn Message.add(edit self, segment: Segment) {
+  claim @segment_count == old @segment_count + 1
+
+  // Nothing undoes a refusal, and a segment that passes over a required one causes a refusal.
+  claim if old @finding is not none { @finding == old @finding }
+  claim if @finding is none { segment.tag is some(tag) and (old @walk).permits(tag) }
+
+  claim if @is_closed and not old @is_closed {
+    segment.tag == :closing
+      and segment.is_complete
+      and segment.values[0].bytes().parse_digits(10) == @segment_count
+  }
+
   @segment_count += 1
   if @finding is not none { return }
 
@@ -45,7 +58,8 @@ pub fn Message.add(edit self, segment: Segment) {
   }
 
   if segment.flaw() is some(fault) { return @refuse(fault) }
-  if segment.tag == :closing and @closing_fault(segment) is some(fault) { @refuse(fault) }
+  if segment.tag != :closing { return }
+  if @closing_fault(segment) is some(fault) { @refuse(fault) } else { @is_closed = true }
 }
 
 // The fast path, which does what `add` would for a run of whole, clean segments that aren't part of
@@ -72,8 +86,12 @@ pub fn Message.interrupt(edit self, offset: Size) {
   @refuse(Fault { problem: :missing_segment(:closing), spot: Spot { byte: offset } })
 }
 
-// The verdict on a message that has been closed or interrupted.
+pub fn Message.has_verdict(self) -> Bool { @is_closed or @finding is not none }
+
 pub fn Message.verdict(self) -> Verdict {
+  require @has_verdict()
+  claim (result is :accepted(_, _, _)) == (@is_closed and @finding is none)
+
   if @finding is some(finding) { return :refused(finding) }
   :accepted(@walk.total(:vessel), @walk.total(:container), @walk.total(:goods))
 }

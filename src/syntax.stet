@@ -36,6 +36,31 @@ pub inline fn Syntax.stops(self, bytes: [u8], at: Size) -> u32 {
 
 // Reads the header that `bytes` starts with. Returns none if it doesn't start with one.
 pub fn read_header(bytes: [u8]) -> Syntax? {
+  claim (result is not none)
+    == (bytes.size >= header_size and bytes.starts_with(magic) and every i in 3..header_size {
+      can_declare(bytes[i]) and every j in 3..i { bytes[j] != bytes[i] }
+    })
+
+  // The table depends on this header alone, so nothing is left in it from an earlier batch.
+  claim if result is some(syntax) {
+    every byte: u8 {
+      syntax.class_of(byte)
+        == if byte == bytes[3] {
+          Class.escape
+        } else if byte == bytes[4] {
+          :component
+        } else if byte == bytes[5] {
+          :element
+        } else if byte == bytes[6] {
+          :terminator
+        } else if byte < 32 or byte == 127 {
+          :forbidden
+        } else {
+          :plain
+        }
+    }
+  }
+
   if not bytes.starts_with(magic) { return none }
   [escape, component, element, terminator] = bytes.slice(magic.size, header_size) else return none
 
