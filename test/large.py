@@ -1,0 +1,78 @@
+#!/usr/bin/env python3
+"""Pipes large inputs of several shapes through the built program, and checks all that it writes."""
+import hashlib
+import itertools
+import os
+import subprocess
+import threading
+
+HEADER = b"CMF?:+'"
+OPENING = b"MSG+A'DAT'VSL'POL'POD'"
+SMALL_MESSAGE = OPENING + b"CON'WGT'END+8+A'"
+CLOSED = "closed batch=1 accepted=1 refused=0"
+
+
+def repeated(piece, times):
+    return itertools.repeat(piece * 1000, times // 1000)
+
+
+def check(name, parts, lines, exit_code=0):
+    program = subprocess.Popen([os.environ["PROGRAM"]], stdin=subprocess.PIPE, stdout=subprocess.PIPE)
+
+    def send():
+        with program.stdin:
+            program.stdin.writelines(itertools.chain(*parts))
+
+    threading.Thread(target=send).start()
+    actual, expected = hashlib.sha256(), hashlib.sha256()
+    for chunk in iter(lambda: program.stdout.read(1 << 16), b""):
+        actual.update(chunk)
+    for line in lines:
+        expected.update(line.encode() + b"\n")
+    assert program.wait() == exit_code, f"{name}: the exit code was {program.returncode}"
+    assert actual.digest() == expected.digest(), f"{name}: the acknowledgments are wrong"
+
+
+n = 5_000_000
+container = b"CON+ATLU1234565'\nGDS+1515+Huile d?'argan'\nWGT+900:KG'\nWGT+3100:KG'\n"
+check(
+    "one message of five million containers",
+    [[HEADER, OPENING], repeated(container, n), [b"END+%d+A'FIN+1'" % (4 * n + 6)]],
+    [f"accepted message=1.1 ref=A vessels=1 containers={n} goods={n}", CLOSED],
+)
+
+n = 20_000_000
+check(
+    "a fault at the end of a segment of 100 MB",
+    [[HEADER, OPENING, b"CON"], repeated(b"+ab?'", n), [b":\0'WGT'END+8+A'", SMALL_MESSAGE, b"FIN+2'"]],
+    [
+        f"refused message=1.1 ref=A problem=forbidden-byte byte={33 + 5 * n} segment=6"
+        f" element={n} component=2 in=vessel:1/container:1",
+        "accepted message=1.2 ref=A vessels=1 containers=1 goods=0",
+        "closed batch=1 accepted=1 refused=1",
+    ],
+    exit_code=1,
+)
+
+n = 1_000_000
+check(
+    "a million messages",
+    [[HEADER], repeated(SMALL_MESSAGE, n), [b"FIN+%d'" % n]],
+    itertools.chain(
+        (f"accepted message=1.{i} ref=A vessels=1 containers=1 goods=0" for i in range(1, n + 1)),
+        [f"closed batch=1 accepted={n} refused=0"],
+    ),
+)
+
+check(
+    "a million batches, with separators that alternate",
+    [repeated(b"CMF?:+'FIN+0'CMF'+:?FIN:0?", n // 2)],
+    (f"closed batch={i} accepted=0 refused=0" for i in range(1, n + 1)),
+)
+
+check(
+    "100 MB with no header",
+    [repeated(b"CMF?:", 20_000_000)],
+    ["skipped problem=no-header byte=0"],
+    exit_code=1,
+)
