@@ -19,3 +19,23 @@
 5. A batch is read with the separators that it declares, and an escaped separator is only data.
 6. No input crashes the checker or makes its memory grow, and it makes no difference in what pieces
    the input arrives.
+
+## Other rules that a user would notice
+- If one segment has several faults, the one that's reported is the first of these: being cut short,
+  its tag, its place in the table, its bytes, its count, its reference.
+- An `MSG` or a `FIN` inside a message refuses that message for its missing `END`. The `MSG` opens a
+  new one. The `FIN` ends the batch only if a header or the end of the input comes next.
+- Anywhere else inside a message, a header is only a faulty segment. So if a batch breaks off inside a
+  message, what follows it in the same input is still read with the old separators. It's reported as
+  faulty, but its messages may get no lines of their own.
+- Between messages, a header starts a new batch even if the last had no `FIN`.
+- Segments outside any message count as a message that lacks its `MSG`. So do those after a stray
+  `END`, which makes two refusals of one message.
+- A broken batch doesn't take back the acceptance of its messages, which has already been written.
+- A batch may have no messages, but an input with no batch is a fault. A byte-order mark is reported
+  as input with no header, and the batch after it is read as usual.
+- A count is decimal digits, and may have leading zeros. References needn't be unique.
+- `ref=` has `%` and two hex digits in place of a space, `%`, `=` or a byte that isn't printable ASCII.
+  It's left out if the `MSG` is missing or faulty.
+- Bytes above 127 are data, and aren't checked for being UTF-8.
+- A named file that grows while it's being checked is read only as far as its size at the start.
