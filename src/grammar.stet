@@ -2,7 +2,6 @@
 
 must only panic explicitly
 
-import arrays
 import ./tags { Tag, tag_count }
 
 // Each loop is nested in the one before it, so its position here is its depth in the stack.
@@ -53,8 +52,16 @@ data Outlook {
 }
 
 // The table is searched when the program is built, so a step of the walk is only a lookup.
-const outlooks: [[Outlook; row_count]; loop_count] =
-  arrays.filled_by(depth => arrays.filled_by(last => outlook(depth, last)))
+const outlooks = all_outlooks()
+
+fn all_outlooks() -> [[Outlook; row_count]; loop_count] {
+  var all = [[Outlook { row_for: [none; tag_count], due: none }; row_count]; loop_count]
+  for depth in 0..loop_count {
+    for last in 0..row_count { all[depth][last] = outlook(depth, last) }
+  }
+
+  all
+}
 
 fn outlook(depth: Int, last: Int) -> Outlook {
   var row_for: [RowIndex?; tag_count] = [none; tag_count], due: RowIndex? = none
