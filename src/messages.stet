@@ -23,6 +23,8 @@ pub type Message {
 
 // Starts a message with its first segment, which ought to be an opening one.
 pub fn Message.new(first: Segment) -> Message {
+  claim not result.is_closed and result.segment_count == 1
+
   var message = Message { walk: Walk() }
   if first.is_complete and first.tag != :opening {
     message.refuse(first.fault_at_start(:missing_segment(:opening)))
@@ -66,6 +68,8 @@ pub fn Message.add(edit self, segment: Segment) {
 // an envelope. `bytes` starts between segments, at this offset. Returns how many bytes it took.
 pub simd fn Message.add_run(edit self, bytes: [u8], offset: Size, separators: Syntax) -> Size {
   claim result <= bytes.size
+  claim @is_closed == old @is_closed
+  claim if old @finding is not none { @finding == old @finding }
 
   var at: Size = 0
   loop {
@@ -82,6 +86,8 @@ pub simd fn Message.add_run(edit self, bytes: [u8], offset: Size, separators: Sy
 
 // Refuses the message because its closing segment should have come at this offset, and didn't.
 pub fn Message.interrupt(edit self, offset: Size) {
+  claim @finding is not none
+
   @segment_count += 1
   @refuse(Fault { problem: :missing_segment(:closing), spot: Spot { byte: offset } })
 }
