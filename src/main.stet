@@ -20,9 +20,15 @@ type OutputLost { cause: io.Error }
 
 // Returns whether the input had no fault.
 fn check_input(options: Options) -> Bool {
+  // The reader's buffer grows to fit whatever it's asked for.
+  claim before io.Reader.fill(_, wanted) { wanted <= checker.lookahead }
+
   var input = io.reader_or_stdin(options.file?.path())
   var stream = Checker(), lines = "", is_all_good = true
   loop {
+    // No line is kept from one piece of input to the next, and at most six bytes of input are.
+    invariant lines.is_empty() and input.buffered().size < checker.lookahead
+
     // Asking for just one more byte than is left over lets a sender that pauses see its answers.
     left_over = input.buffered().size
     is_last = input.fill(left_over + 1) <= left_over
