@@ -5,8 +5,19 @@
   on EDIFACT. Its header, tags and table of segments are our own choices.
 - **One fault for each message, or all of them?** An acknowledgment gives the first. After a fault,
   there's no telling which loop the sender meant a segment for, so later ones would be guesses.
-- **When is a message "properly closed"?** We take it to mean that its `END` segment, right or
-  wrong, is ended by a terminator before its batch ends.
+- **When is a message "properly closed"?** Read it with its batch's separators. It's properly closed
+  if it comes to a segment whose tag is `END`, right or wrong in every other way, before its batch
+  ends. It stops at that segment's first terminator that isn't escaped, and the next message is what
+  comes after that. So rule 3 doesn't help a sound message in these three cases:
+  - It follows `END+8+A?'`. That terminator is escaped, so by rule 5 it's data, and the `END` runs on
+    to the next one, taking in the sound message's `MSG`. That message is refused, and those after it
+    aren't affected.
+  - It follows a message that holds a `FIN` and then a header, such as `FIN+1'CMF+:?'`. The batch ends
+    there, so a later `END` is too late, and the rest is read with the new separators. The same bytes
+    come when a batch's last message has lost its `END`, which is far likelier, and ignoring the header
+    would then hide the whole next batch. Would you rather have that?
+  - It follows a message that holds a stray `END` and, after that, a `FIN` or a header. The message
+    stopped at the first `END`, so those may be between messages, where they end the batch.
 - **May a reference be of any length?** Not in constant memory, since it has to be kept until the
   message closes. A value in an `MSG`, `END` or `FIN` segment has at most 35 bytes. Nothing else has
   a limit.
@@ -14,7 +25,8 @@
 ## Rules that must always hold
 1. A segment belongs to the innermost open loop that can take it.
 2. A message is accepted only if its required segments are present and its closing count matches.
-3. A fault inside one properly closed message never causes the next to be refused.
+3. A fault inside one properly closed message never causes the next to be refused. Every message
+   after it gets the verdict that it would get if that one weren't there.
 4. Every message gets one acknowledgment, in order, and a refusal gives the fault's exact position.
 5. A batch is read with the separators that it declares, and an escaped separator is only data.
 6. No input crashes the checker or makes its memory grow, and it makes no difference in what pieces

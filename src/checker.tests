@@ -129,7 +129,8 @@ test "nothing inside a closed message gets the next one refused" (seed: u32) {
   var inside = maker.damaged(maker.body().join(""))
 
   // After a stray END, a FIN or a header is outside the message, and so it's a real one. A FIN
-  // with a header after it is always real. Those end the batch, which the rule doesn't cover.
+  // with a header after it is always real. Those end the batch, so they're left to
+  // isolation.tests, which rewrites nothing.
   if inside.contains("END") { inside = inside.replace("FIN", "FIX").replace("CMF", "CMX") }
   if inside.contains("FIN") { inside = inside.replace("CMF", "CMX") }
 

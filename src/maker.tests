@@ -11,11 +11,7 @@ pub fn Maker.new(seed: u32) -> Maker {
 pub fn Maker.batches(edit self) -> List<u8> {
   var out = List<u8>()
   for _ in 0..=@rng.below(2) {
-    var choices = copy "?:+'|~\\%\n\r\t".bytes + [0, 29, 127]
-    @rng.shuffle(edit choices)
-    @declared = copy choices[..4]
-    out.extend(concat(["CMF", @declared]))
-
+    out.extend(@header())
     count = @rng.below(4)
     for _ in 0..count { out.extend(@message()) }
     out.extend(@segment("FIN", [copy "{count}".bytes]))
@@ -24,7 +20,15 @@ pub fn Maker.batches(edit self) -> List<u8> {
   out
 }
 
-fn Maker.message(edit self) -> List<u8> {
+// Chooses the separators for all that's made after it.
+pub fn Maker.header(edit self) -> List<u8> {
+  var choices = copy "?:+'|~\\%\n\r\t".bytes + [0, 29, 127]
+  @rng.shuffle(edit choices)
+  @declared = copy choices[..4]
+  concat(["CMF", @declared])
+}
+
+pub fn Maker.message(edit self) -> List<u8> {
   reference = @value(1 + @rng.below(35))
   body = @body()
   closing = @segment("END", [copy "{body.size + 2}".bytes, reference])

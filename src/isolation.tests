@@ -1,0 +1,135 @@
+// Rule 3 in NOTES.md: a fault inside one properly closed message never causes the next to be
+// refused. These tests use neither the model nor the checker to say where a message stops, and
+// every input has to give an exact answer, whether or not the rule covers it.
+import ./helpers { check }
+import ./maker { Maker }
+
+const usual = "CMF?:+'"
+const good = "MSG+A'DAT'VSL'POL'POD'CON'WGT'END+8+A'"
+const accepted = "accepted ref=A vessels=1 containers=1 goods=0"
+
+// The lines about messages, without their numbers.
+fn verdicts(input: [u8]) -> List<Text> {
+  check(input)
+    .filter(line => line.contains(" message="))
+    .map(line => line.words().filter(word => not word.starts_with("message=")).join(" "))
+}
+
+// Where a message stops, as an offset in its own bytes.
+type Ending =
+  | closed(Int)      // just after its END
+  | next_batch(Int)  // at a header that follows a FIN
+  | still_open(Int)  // the bytes ran out, and this is where the last whole segment ended
+
+fn ending_of(message: [u8], header: [u8]) -> Ending {
+  var at = 0, follows_fin = false
+  loop {
+    start = message.skip(at, ascii_set(" \t\r\n"))
+    if follows_fin and is_header(message[start..]) { return :next_batch(start) }
+
+    var end = start
+    while end < message.size and message[end] != header[6] {
+      end += if message[end] == header[3] { 2 } else { 1 }
+    }
+
+    if end >= message.size { return :still_open(at) }
+    at = end + 1
+    has_tag = end >= start + 3 and header[5..].has(message[start + 3])
+    if has_tag and message[start..].starts_with("END") { return :closed(at) }
+    follows_fin = has_tag and message[start..].starts_with("FIN")
+  }
+}
+
+fn is_header(bytes: [u8]) -> Bool {
+  declared = bytes.slice(3, 7) else return false
+  bytes.starts_with("CMF")
+    and Set.of(declared).size == 4
+    and declared.all(b => b < 128 and b != ' ' and not b.is_letter() and not b.is_digit())
+}
+
+// `damaged` starts with a whole MSG, and `sound` is a message with no fault.
+fn expect_isolated(header: [u8], damaged: [u8], sound: [u8]) {
+  [alone] = verdicts(concat([header, sound])) else panic("one message gets one line")
+  expect alone.starts_with("accepted ")
+
+  both = concat([damaged, sound])
+  (end, is_same_batch) = match ending_of(both, header) {
+    :closed(end) | :still_open(end) => (end, true)
+    :next_batch(end) => (end, false)
+  }
+
+  // Blanks stand in for the first message, so that the positions after it stay the same.
+  first = verdicts(concat([header, both[..end]]))
+  rest = verdicts(concat([header, " ".repeat(end), both[end..]]))
+  expect verdicts(concat([header, both])) == first + rest
+  if is_same_batch {
+    expect verdicts(concat([header, both[..end], sound])) == first + [alone]
+  }
+}
+
+test "whatever a message holds, what follows it is judged as if it weren't there" (seed: u32) {
+  var maker = Maker(seed)
+  header = maker.header()
+  opening = concat(["MSG", header[5..6], "B", header[6..]])
+  closing = concat(["END", header[5..6], "1", header[5..6], "B", header[6..]])
+  inside = maker.damaged(maker.body().join(""))
+  expect_isolated(header, concat([opening, inside, closing]), maker.message())
+  expect_isolated(header, concat([opening, maker.damaged(closing)]), maker.message())
+}
+
+const hard_parts: List<Text> = [
+  "",
+  "FIN+1'",
+  "FIN",
+  usual,
+  "CMF+:?'",
+  "END'",
+  "END+",
+  "MSG+C'",
+  "?",
+  "'",
+  "\n",
+  "\0",
+]
+
+test "that holds for any three stray parts of an envelope, before or inside its END" {
+  set_time_limit(120s)
+  stray = each(hard_parts) + each(hard_parts)
+  for last in hard_parts {
+    expect_isolated(usual, "MSG+B'{stray}{last}END+1+B'", good)
+    expect_isolated(usual, "MSG+B'END+1+B{stray}{last}'", good)
+  }
+}
+
+test "an END whose terminator is escaped takes in the next MSG, and no more" {
+  expect check("{usual}{good.replace("8+A'", "8+A?'")}{good}{good}FIN+3'") == [
+    "refused message=1.1 ref=A problem=extra-value byte=49 segment=8 element=3 component=1",
+    "refused message=1.2 problem=missing-segment expected=MSG byte=52 segment=1 element=0 component=1",
+    "accepted message=1.3 ref=A vessels=1 containers=1 goods=0",
+    "closed batch=1 accepted=1 refused=2",
+  ]
+}
+
+test "an END that ends in an escaped escape character is properly closed" {
+  expect verdicts("{usual}{good.replace("8+A'", "8+A??'")}{good}")[1..] == [accepted]
+}
+
+test "a FIN and a header end the batch, so an END after them closes nothing" {
+  expect check("{usual}MSG+B'FIN+1'CMF+:?'END+4+B'{good}{good.replace("+", "?")}FIN?2'") == [
+    "refused message=1.1 ref=B problem=missing-segment expected=END byte=13 segment=2 element=0 component=1",
+    "closed batch=1 accepted=0 refused=1",
+    "refused message=2.1 problem=missing-segment expected=MSG byte=26 segment=1 element=0 component=1",
+    "accepted message=2.2 ref=A vessels=1 containers=1 goods=0",
+    "closed batch=2 accepted=1 refused=1",
+  ]
+}
+
+test "with any segment between them, a FIN and a header are only faults" {
+  between = each("'", "NTE'", "XYZ'", "MSG+C'")
+  expect verdicts("{usual}MSG+B'FIN+1'{between}CMF+:?'END+4+B'{good}").last() == accepted
+}
+
+test "a FIN after a stray END is between messages, so it ends the batch" {
+  expect check("{usual}MSG+B'END+2+B'FIN+1'END+4+B'{good}")[1..]
+    == ["closed batch=1 accepted=0 refused=1", "skipped problem=no-header byte=27"]
+}
