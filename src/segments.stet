@@ -40,6 +40,13 @@ pub fn Segment.new(head: [u8], start: Size, syntax: Syntax) -> Segment {
 
 // Returns the tag of the segment that `bytes` starts with, if it's one of the table's.
 pub inline fn read_tag(bytes: [u8], syntax: Syntax) -> Tag? {
+  claim every tag: Tag {
+    (result == tag)
+      == (bytes.size > 3
+        and bytes[..3] == tag.code.bytes
+        and syntax.class_of(bytes[3]) is :element | :terminator)
+  }
+
   if bytes.size < head_size or syntax.class_of(bytes[3]) is not :element | :terminator {
     return none
   }
@@ -47,14 +54,53 @@ pub inline fn read_tag(bytes: [u8], syntax: Syntax) -> Tag? {
   tags.find(bytes.load_le32(0) & 0xff_ffff)
 }
 
+// Where a segment ends, which is just after its first terminator from `at` on that isn't escaped.
+pub spec fn end_of(bytes: [u8], at: Int, syntax: Syntax) -> Int? {
+  require at >= 0
+  decreases bytes.size + 1 - at
+  claim if result is some(end) { at < end <= bytes.size }
+
+  if at >= bytes.size { return none }
+  match syntax.class_of(bytes[at]) {
+    :terminator => at + 1
+    :escape => end_of(bytes, at + 2, syntax)
+    else => end_of(bytes, at + 1, syntax)
+  }
+}
+
+// Whether a segment goes from `at` to its end with no forbidden byte and no bad escape.
+pub spec fn is_clean(bytes: [u8], at: Int, syntax: Syntax) -> Bool {
+  require at >= 0
+  decreases bytes.size + 1 - at
+
+  if at >= bytes.size { return false }
+  match syntax.class_of(bytes[at]) {
+    :terminator => true
+    :forbidden => false
+    :escape =>
+      at + 1 < bytes.size and syntax.is_declared(bytes[at + 1]) and is_clean(bytes, at + 2, syntax)
+    else => is_clean(bytes, at + 1, syntax)
+  }
+}
+
 // Finds the end of the segment at `start`, a block of bytes at a time. Returns none if its bytes
 // have a fault, or if it runs into the last block of `bytes`. Such a segment needs `scan`.
 pub inline fn find_clean_end(bytes: [u8], start: Size, syntax: Syntax) -> Size? {
   claim if result is some(end) { start < end <= bytes.size }
+  claim if result is some(end) {
+    end_of(bytes, start, syntax) == end and is_clean(bytes, start, syntax)
+  }
 
   var at = start
   while at + block_size < bytes.size {
+    invariant end_of(bytes, at, syntax) == end_of(bytes, start, syntax)
+    invariant is_clean(bytes, at, syntax) == is_clean(bytes, start, syntax)
+
     stops = syntax.stops(bytes, at)
+    spec passed = at + stops.trailing_zeros()
+    prove every i in at..passed { not has_bit32(stops, i - at) }
+    prove every i in at..passed { syntax.class_of(bytes[i]) is :plain | :component | :element }
+    proof data_is_passed_over(bytes, at, passed, syntax)
     if stops == 0 {
       at += block_size
       continue
@@ -71,12 +117,44 @@ pub inline fn find_clean_end(bytes: [u8], start: Size, syntax: Syntax) -> Size? 
   none
 }
 
+proof fn data_is_passed_over(bytes: [u8], from: Int, to: Int, syntax: Syntax) {
+  require 0 <= from <= to <= bytes.size
+  require every i in from..to { syntax.class_of(bytes[i]) is :plain | :component | :element }
+  decreases to - from
+  claim end_of(bytes, to, syntax) == end_of(bytes, from, syntax)
+  claim is_clean(bytes, to, syntax) == is_clean(bytes, from, syntax)
+
+  if from < to { data_is_passed_over(bytes, from + 1, to, syntax) }
+}
+
 // Reads up to the segment's terminator or the end of `bytes`, and returns how many bytes it read.
 pub fn Segment.scan(edit self, bytes: [u8], syntax: Syntax) -> Size {
   claim result <= bytes.size
   claim if bytes.size > 0 { result > 0 }
+  claim @tag == old @tag and @start == old @start and @next.byte == old @next.byte + result
+
+  // It stops at the first terminator that isn't escaped, by a byte of this piece or of the last.
+  spec end = end_of(bytes, Int(old @escape_at is not none), syntax)
+  claim if not old @is_complete {
+    @is_complete == (end is not none) and result == (end else bytes.size)
+  }
+
+  // Outside the envelope, a segment's only faults are forbidden bytes and bad escapes.
+  claim if (old self).is_fresh_body() and @is_complete {
+    (@fault is none) == is_clean(bytes, 0, syntax)
+  }
 
   for at, byte in bytes {
+    invariant @next.byte == old @next.byte + at
+    invariant old @is_complete or not @is_complete
+    invariant end_of(bytes, at + Int(@escape_at is not none), syntax) == end
+    invariant if (old self).is_fresh_body() {
+      is_clean(bytes, 0, syntax)
+        == (@fault is none
+          and (@escape_at is none or (at < bytes.size and syntax.is_declared(bytes[at])))
+          and is_clean(bytes, at + Int(@escape_at is not none), syntax))
+    }
+
     if @escape_at is some(escape_at) {
       @add_escaped(byte, escape_at, syntax)
     } else {
@@ -88,6 +166,11 @@ pub fn Segment.scan(edit self, bytes: [u8], syntax: Syntax) -> Size {
   }
 
   bytes.size
+}
+
+// Whether it isn't part of the envelope, and scanning it has nothing to carry on from.
+spec fn Segment.is_fresh_body(self) -> Bool {
+  @value_count is none and @fault is none and @escape_at is none and not @is_complete
 }
 
 // A fault of the whole segment, which is placed at its first byte.

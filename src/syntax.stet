@@ -16,6 +16,15 @@ pub type Class = plain | forbidden | escape | component | element | terminator
 
 // Vector code compares with the four separators directly, and the rest looks bytes up in `classes`.
 pub type Syntax { classes: [Class; 256], escape: u8, component: u8, element: u8, terminator: u8 }
+  // The two agree.
+  claim every byte: u8 {
+    (@classes[byte] == :escape) == (byte == @escape)
+      and (@classes[byte] == :component) == (byte == @component)
+      and (@classes[byte] == :element) == (byte == @element)
+      and (@classes[byte] == :terminator) == (byte == @terminator)
+      and (@classes[byte] != :plain or (byte >= 32 and byte != 127))
+      and (@classes[byte] != :forbidden or byte < 32 or byte == 127)
+  }
 
 pub fn Syntax.class_of(self, byte: u8) -> Class { @classes[byte] }
 
@@ -26,6 +35,9 @@ pub fn Syntax.is_declared(self, byte: u8) -> Bool { @classes[byte] is not :plain
 // character or forbidden.
 pub inline fn Syntax.stops(self, bytes: [u8], at: Size) -> u32 {
   require at + block_size <= bytes.size
+  claim every lane in 0..block_size {
+    has_bit32(result, lane) == (@class_of(bytes[at + lane]) is :terminator | :escape | :forbidden)
+  }
 
   masks.bitmask_x32(lane => {
     byte = bytes[at + lane]

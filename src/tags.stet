@@ -27,6 +27,10 @@ pub table Tag | code: Str | value_count: ValueCount? {
 
 // Finds the tag whose letters are the low three bytes of a little-endian word.
 pub inline fn find(letters: u32) -> Tag? {
+  claim every tag: Tag {
+    (result == tag) == (letters == little_endian(tag.code.bytes))
+  }
+
   slot = slots[slot_of(letters, multiplier)]
   if slot.letters == letters { slot.tag } else { none }
 }
