@@ -67,6 +67,7 @@ pub fn Message.add(edit self, segment: Segment) {
 // The fast path, which does what `add` would for a run of whole, clean segments that aren't part of
 // an envelope. `bytes` starts between segments, at this offset. Returns how many bytes it took.
 pub simd fn Message.add_run(edit self, bytes: [u8], offset: Size, separators: Syntax) -> Size {
+  claim same as Message.plain_add_run
   claim result <= bytes.size
   claim @is_closed == old @is_closed
   claim if old @finding is not none { @finding == old @finding }
@@ -74,14 +75,29 @@ pub simd fn Message.add_run(edit self, bytes: [u8], offset: Size, separators: Sy
   var at: Size = 0
   loop {
     while at < bytes.size and syntax.is_blank(bytes[at]) { at += 1 }
-    tag = segments.read_tag(bytes[at..], separators) else return at
-    if tag.value_count is not none { return at }
-    end = segments.find_clean_end(bytes, at, separators) else return at
-
-    @segment_count += 1
-    if @finding is none { _ = @follow(tag, faults.offset_after(offset, at)) }
-    at = end
+    at = @add_clean(bytes, at, offset, separators) else return at
   }
+}
+
+// Adds the segment at `at` and returns its end, unless it needs the slow path.
+inline fn Message.add_clean(
+  edit self,
+  bytes: [u8],
+  at: Size,
+  offset: Size,
+  separators: Syntax,
+) -> Size? {
+  require at <= bytes.size
+  claim same as Message.plain_add_clean
+
+  tag = try segments.read_tag(bytes[at..], separators)
+  if tag.value_count is not none { return none }
+  end = try segments.find_clean_end(bytes, at, separators)
+  proof segments.earlier_bytes_are_ignored(bytes, at, 0, separators)
+
+  @segment_count += 1
+  if @finding is none { _ = @follow(tag, faults.offset_after(offset, at)) }
+  end
 }
 
 // Refuses the message because its closing segment should have come at this offset, and didn't.
@@ -128,4 +144,33 @@ fn Message.refuse_in(edit self, owner: Loop, fault: Fault) {
   if @finding is none {
     @finding = Finding { fault, segment: @segment_count, place: @walk.place(owner) }
   }
+}
+
+// What the fast path is proved to match. The program never runs these two.
+fn Message.plain_add_run(edit self, bytes: [u8], offset: Size, separators: Syntax) -> Size {
+  var at: Size = 0
+  loop {
+    while at < bytes.size and syntax.is_blank(bytes[at]) { at += 1 }
+    at = @plain_add_clean(bytes, at, offset, separators) else return at
+  }
+}
+
+// Scans a segment a byte at a time and passes it to `add`, as the slow path does. It asks the
+// vector code only whether to go on, since it's always right to leave a segment to the slow path.
+fn Message.plain_add_clean(
+  edit self,
+  bytes: [u8],
+  at: Size,
+  offset: Size,
+  separators: Syntax,
+) -> Size? {
+  require at <= bytes.size
+
+  var segment = Segment(bytes[at..], faults.offset_after(offset, at), separators)
+  if segment.tag is none | some(:opening | :closing | :batch_end) { return none }
+  if segments.find_clean_end(bytes, at, separators) is none { return none }
+
+  end = at + segment.scan(bytes[at..], separators)
+  @add(segment)
+  end
 }

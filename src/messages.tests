@@ -63,3 +63,14 @@ test "a message that isn't closed is refused" {
   message.interrupt(30)
   expect summary(message) == (:missing_segment(:closing), 8, 30, :container)
 }
+
+// Its claims would hold if it took nothing, and the program would then only be slower.
+test "the fast path takes clean segments, and stops at the first that needs the slow path" {
+  usual = syntax.read_header("CMF?:+'") else panic("a good header was refused")
+  run = "DAT+1:2'\n VSL+{"L?'ATLAS??".repeat(9)}'POL'GDS'POD'"
+  next = each("END+7+A'", "MSG+B'", "FIN+1'", "XYZ'", "NTE+?x'", "NTE+\0'", "NTE+")
+  var message = message_of("MSG+A'")
+  expect message.add_run("{run}{next}{" ".repeat(40)}", 6, usual) == run.size
+  expect message.segment_count == 6
+  expect summary(message) == (:misplaced_segment(:goods), 5, 115, :vessel)
+}

@@ -127,6 +127,19 @@ proof fn data_is_passed_over(bytes: [u8], from: Int, to: Int, syntax: Syntax) {
   if from < to { data_is_passed_over(bytes, from + 1, to, syntax) }
 }
 
+pub proof fn earlier_bytes_are_ignored(bytes: [u8], start: Int, at: Int, syntax: Syntax) {
+  require 0 <= start <= bytes.size, at >= 0
+  decreases bytes.size + 1 - at
+  claim (end_of(bytes, start + at, syntax) else start)
+    == start + (end_of(bytes[start..], at, syntax) else 0)
+  claim is_clean(bytes, start + at, syntax) == is_clean(bytes[start..], at, syntax)
+
+  if start + at < bytes.size {
+    earlier_bytes_are_ignored(bytes, start, at + 1, syntax)
+    earlier_bytes_are_ignored(bytes, start, at + 2, syntax)
+  }
+}
+
 // Reads up to the segment's terminator or the end of `bytes`, and returns how many bytes it read.
 pub fn Segment.scan(edit self, bytes: [u8], syntax: Syntax) -> Size {
   claim result <= bytes.size
