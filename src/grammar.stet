@@ -2,6 +2,7 @@
 
 must only panic explicitly
 
+import ./format { Stage }
 import ./tags { Tag, tag_count }
 
 // Each loop is nested in the one before it, so its position here is its depth in the stack.
@@ -92,6 +93,11 @@ pub type Refusal =
   | missing(tag: Tag, owner: Loop)  // a required segment had to come first
 
 pub type Walk { stack: [Frame; loop_count], depth: Depth, totals: [Int; loop_count] }
+  // Each open loop's latest row opened the next, and the innermost's is its own or opened it.
+  claim every depth in 0..@depth { rows[@stack[depth].last].opens == Loop.all[depth + 1] }
+  claim Int(rows[@stack[@depth].last].opens else rows[@stack[@depth].last].owner) == @depth
+
+pub spec fn Walk.stage(self) -> Stage { Stage.all[@stack[@depth].last] }
 
 // Starts a walk just after a message's opening segment.
 pub fn Walk.new() -> Walk {
@@ -127,6 +133,9 @@ pub inline fn Walk.step(edit self, tag: Tag) -> Refusal? {
   }
 
   claim if result is none { (old self).permits(tag) }
+
+  // The table is the format.
+  claim (old self).stage().next(tag) == if result is none { @stage() } else { none }
 
   var skipped: RowIndex? = none
   for depth in reverse 0..=@depth {
@@ -184,6 +193,8 @@ pub spec fn Walk.permits(self, tag: Tag) -> Bool {
 }
 
 inline fn Walk.enter(edit self, depth: Depth, index: RowIndex) {
+  proved require depth <= @depth and Int(rows[index].owner) == depth
+
   @stack[depth].last = index
   @depth = depth
   if rows[index].opens is some(inner) {
