@@ -136,6 +136,11 @@ pub inline fn Walk.step(edit self, tag: Tag) -> Refusal? {
 
   // The table is the format.
   claim (old self).stage().next(tag) == if result is none { @stage() } else { none }
+  claim if result is none {
+    @total(:vessel) == (old self).total(:vessel) + Int(tag == :vessel)
+      and @total(:container) == (old self).total(:container) + Int(tag == :container)
+      and @total(:goods) == (old self).total(:goods) + Int(tag == :goods)
+  }
 
   var skipped: RowIndex? = none
   for depth in reverse 0..=@depth {

@@ -3,6 +3,7 @@
 must only panic explicitly
 
 import ./faults { Fault, Spot }
+import ./format
 import ./grammar { Loop, Place, Walk }
 import ./segments { Segment, Value }
 import ./syntax { Syntax }
@@ -19,13 +20,49 @@ pub type Message {
   segment_count: Int = 1,
   finding: Finding? = none,
   is_closed: Bool = false,  // by a segment with the right count and reference
+  // of all its segments so far, with none for a faulty one
+  pub readonly tags: ProofOnly<List<Tag?>>,
+}
+  claim every pub method {
+    if (old self).is_up_to_date() { @is_up_to_date() }
+  }
+  claim every method { @reference == old @reference }
+
+// Whether this segment, after those so far, makes a sound message: one that follows the format, has
+// no faulty segment, and ends with the number of its segments and the reference that it began with.
+pub spec fn Message.is_sound_with(self, last: Segment) -> Bool {
+  format.is_in_order(@tags + [tag_if_flawless(last)])
+    and last.values[0].bytes().parse_digits(10) == @tags.size + 1
+    and @reference is some(reference)
+    and reference.bytes() == last.values[1].bytes()
+}
+
+pub spec fn tag_if_flawless(segment: Segment) -> Tag? {
+  if segment.flaw() is none { segment.tag } else { none }
+}
+
+// Whether the fields that the program keeps agree with the segments so far.
+pub spec fn Message.is_up_to_date(self) -> Bool {
+  stage = format.stage_of(@tags)
+  @segment_count == @tags.size > 0
+    and if @finding is none {
+      stage == @walk.stage()
+        and @is_closed == (stage == :closing)
+        and @walk.total(:vessel) == @tags.count_of(:vessel)
+        and @walk.total(:container) == @tags.count_of(:container)
+        and @walk.total(:goods) == @tags.count_of(:goods)
+    } else {
+      stage is none | some(:closing)
+    }
 }
 
 // Starts a message with its first segment, which ought to be an opening one.
 pub fn Message.new(first: Segment) -> Message {
   claim not result.is_closed and result.segment_count == 1
+  claim result.is_up_to_date() and result.tags == [tag_if_flawless(first)]
+  claim result.reference == if tag_if_flawless(first) == :opening { first.values[0] } else { none }
 
-  var message = Message { walk: Walk() }
+  var message = Message { walk: Walk(), tags: proof_only([tag_if_flawless(first)]) }
   if first.is_complete and first.tag != :opening {
     message.refuse(first.fault_at_start(:missing_segment(:opening)))
   } else if first.flaw() is some(fault) {
@@ -40,6 +77,18 @@ pub fn Message.new(first: Segment) -> Message {
 // Adds any segment after the first, up to and including the closing one.
 pub fn Message.add(edit self, segment: Segment) {
   claim @segment_count == old @segment_count + 1
+  claim @tags == old @tags + [tag_if_flawless(segment)]
+
+  // A sound message is accepted, and no other is.
+  claim if (old self).is_up_to_date() { @is_accepted() == (old self).is_sound_with(segment) } by {
+    format.closing_is_in_order(@tags)
+  }
+
+  // No message is accepted without its date, a vessel, each vessel's ports and a container, each
+  // container's weight, and the weight of all its goods.
+  claim if (old self).is_up_to_date() and @is_accepted() { format.has_required(@tags) } by {
+    format.order_has_required(@tags)
+  }
 
   // Nothing undoes a refusal, and a segment that passes over a required one causes a refusal.
   claim if old @finding is not none { @finding == old @finding }
@@ -51,6 +100,7 @@ pub fn Message.add(edit self, segment: Segment) {
       and segment.values[0].bytes().parse_digits(10) == @segment_count
   }
 
+  @tags = proof_only(@tags + [tag_if_flawless(segment)])
   @segment_count += 1
   if @finding is not none { return }
 
@@ -74,6 +124,8 @@ pub simd fn Message.add_run(edit self, bytes: [u8], offset: Size, separators: Sy
 
   var at: Size = 0
   loop {
+    invariant if (old self).is_up_to_date() { @is_up_to_date() }
+
     while at < bytes.size and syntax.is_blank(bytes[at]) { at += 1 }
     at = @add_clean(bytes, at, offset, separators) else return at
   }
@@ -89,12 +141,14 @@ inline fn Message.add_clean(
 ) -> Size? {
   require at <= bytes.size
   claim same as Message.plain_add_clean
+  claim if (old self).is_up_to_date() { @is_up_to_date() }
 
   tag = try segments.read_tag(bytes[at..], separators)
   if tag.value_count is not none { return none }
   end = try segments.find_clean_end(bytes, at, separators)
   proof segments.earlier_bytes_are_ignored(bytes, at, 0, separators)
 
+  @tags = proof_only(@tags + [tag])
   @segment_count += 1
   if @finding is none { _ = @follow(tag, faults.offset_after(offset, at)) }
   end
@@ -104,15 +158,23 @@ inline fn Message.add_clean(
 pub fn Message.interrupt(edit self, offset: Size) {
   claim @finding is not none
 
+  @tags = proof_only(@tags + [none])
   @segment_count += 1
   @refuse(Fault { problem: :missing_segment(:closing), spot: Spot { byte: offset } })
 }
+
+pub spec fn Message.is_accepted(self) -> Bool { @is_closed and @finding is none }
 
 pub fn Message.has_verdict(self) -> Bool { @is_closed or @finding is not none }
 
 pub fn Message.verdict(self) -> Verdict {
   require @has_verdict()
-  claim (result is :accepted(_, _, _)) == (@is_closed and @finding is none)
+  claim (result is :accepted(_, _, _)) == @is_accepted()
+  claim if @is_up_to_date() and result is :accepted(vessels, containers, goods) {
+    vessels == @tags.count_of(:vessel)
+      and containers == @tags.count_of(:container)
+      and goods == @tags.count_of(:goods)
+  }
 
   if @finding is some(finding) { return :refused(finding) }
   :accepted(@walk.total(:vessel), @walk.total(:container), @walk.total(:goods))
