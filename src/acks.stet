@@ -18,6 +18,11 @@ pub type Ack =
   | batch(BatchAck)
   | no_header(offset: Int)  // the input is skipped from here to the next header
 
+// A claim can't name the calls of `emit`, so every message's and batch's acknowledgment goes
+// through one of these.
+pub fn send_message(ack: MessageAck, emit: fn(Ack)) { emit(:message(ack)) }
+pub fn send_batch(ack: BatchAck, emit: fn(Ack)) { emit(:batch(ack)) }
+
 // Whether it reports nothing wrong. A batch's refused messages have their own acknowledgments.
 pub fn Ack.is_good(self) -> Bool {
   match self {

@@ -2,19 +2,25 @@
 
 must only panic explicitly
 
-import ./acks { Ack, BatchAck, MessageAck }
+import ./acks { Ack, BatchAck, MessageAck, send_batch, send_message }
 import ./faults { Fault, Spot }
 import ./messages { Message }
 import ./segments { Segment }
 import ./syntax { Syntax }
 
 pub type Batch {
-  number: Int,
-  message: Message? = none,  // the one that's open
+  pub readonly number: Int,
+  pub readonly message: Message? = none,  // the one that's open
   accepted: Size = 0,
   refused: Size = 0,
   trailer: Segment? = none,  // the latest segment, if it's a FIN
 }
+  claim if @message is some(open) { open.is_up_to_date() }
+  claim every method { @number == old @number }
+
+// How many of its messages have been acknowledged, and how many have begun.
+pub spec fn Batch.answered(self) -> Int { @accepted + @refused }
+pub spec fn Batch.begun(self) -> Int { @answered() + Int(@message is not none) }
 
 pub fn Batch.new(number: Int) -> Batch { Batch { number } }
 
@@ -29,6 +35,31 @@ pub fn Batch.add(edit self, segment: Segment, emit: fn(Ack)) {
   // Whatever came before, an MSG starts a message afresh and an END leaves none open.
   claim if segment.tag == :opening { @message == Message(segment) }
   claim if segment.tag == :closing { @message is none }
+
+  // A message begins at an MSG, or at anything but a FIN when none is open. Any other segment
+  // joins the open one.
+  spec begins = segment.tag == :opening or (old @message is none and segment.tag != :batch_end)
+  claim @begun() == (old self).begun() + Int(begins)
+  claim if old @message is some(open) and segment.tag is not some(:opening | :closing) {
+    @message is some(now)
+      and now.reference == open.reference
+      and now.tags
+        == open.tags
+          + [if segment.tag == :batch_end { none } else { messages.tag_if_flawless(segment) }]
+  }
+
+  // Each message that ends here is acknowledged once, with the next number.
+  claim send_message.calls.size == @answered() - (old self).answered()
+  claim before send_message(ack, _) {
+    ack.batch == old @number
+      and ack.number == (old self).answered() + send_message.calls.size + 1
+      and ack.reference == (old @message)?.reference
+  }
+
+  // It's accepted exactly when its own segments are sound, whatever other messages held.
+  spec is_sound = old @message is some(open) and open.is_sound_with(segment)
+  claim before send_message(ack, _) { (ack.verdict is :accepted(_, _, _)) == is_sound }
+  claim @accepted == old @accepted + Int(is_sound)
 
   @trailer = none
   if segment.tag == :batch_end {
@@ -47,6 +78,10 @@ pub fn Batch.add(edit self, segment: Segment, emit: fn(Ack)) {
 // Passes the open message as many segments as its fast path can take, and returns their size.
 pub fn Batch.add_run(edit self, bytes: [u8], offset: Size, separators: Syntax) -> Size {
   claim result <= bytes.size
+  claim self == Batch { ..old self, message: @message } and @begun() == (old self).begun()
+
+  // The fast path only runs inside a message, where `add` just passes a segment on.
+  claim if old @message is none or old @trailer is not none { result == 0 and self == old self }
 
   if @trailer is not none { return 0 }
   edit open = @message else return 0
@@ -55,6 +90,29 @@ pub fn Batch.add_run(edit self, bytes: [u8], offset: Size, separators: Syntax) -
 
 // Ends the batch at this offset, whether or not it was closed.
 pub fn Batch.finish(edit self, offset: Size, emit: fn(Ack)) {
+  // A message that's still open is refused, and then the batch's line counts every message.
+  claim send_message.calls.size == Int(old @message is not none) and send_batch.calls.size == 1
+  claim before send_message(ack, _) {
+    ack.batch == old @number
+      and ack.number == (old self).begun()
+      and ack.verdict is :refused(_)
+      and send_batch never called
+  }
+
+  claim before send_batch(ack, _) {
+    ack.batch == old @number
+      and ack.accepted == old @accepted
+      and ack.accepted + ack.refused == (old self).begun()
+  }
+
+  // The batch is only closed by a flawless FIN with that count.
+  claim before send_batch(ack, _) {
+    (ack.fault is none)
+      == (old @trailer is some(trailer)
+        and trailer.flaw() is none
+        and trailer.values[0].bytes().parse_digits(10) == (old self).begun())
+  }
+
   @abandon_message(offset, emit)
   fault = if @trailer is some(trailer) {
     trailer.flaw() else trailer.count_fault(@accepted + @refused)
@@ -62,7 +120,7 @@ pub fn Batch.finish(edit self, offset: Size, emit: fn(Ack)) {
     Fault { problem: :missing_segment(:batch_end), spot: Spot { byte: offset } }
   }
 
-  emit(:batch(BatchAck { batch: @number, accepted: @accepted, refused: @refused, fault }))
+  send_batch(BatchAck { batch: @number, accepted: @accepted, refused: @refused, fault }, emit)
 }
 
 fn Batch.abandon_message(edit self, offset: Size, emit: fn(Ack)) {
@@ -78,6 +136,6 @@ fn Batch.acknowledge_message(edit self, emit: fn(Ack)) {
   verdict = message.verdict()
   if verdict is :refused(_) { @refused += 1 } else { @accepted += 1 }
   number = @accepted + @refused
-  emit(:message(MessageAck { batch: @number, number, reference: message.reference, verdict }))
+  send_message(MessageAck { batch: @number, number, reference: message.reference, verdict }, emit)
   @message = none
 }

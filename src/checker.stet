@@ -2,9 +2,10 @@
 
 must only panic explicitly
 
-import ./acks { Ack }
+import ./acks { Ack, send_batch, send_message }
 import ./batches { Batch }
 import ./faults
+import ./messages { Message }
 import ./segments { Segment }
 import ./syntax { Syntax }
 
@@ -17,8 +18,19 @@ pub type Checker {
   reading: Reading? = none,   // none before a header, and after a FIN
   is_skipping: Bool = false,  // whether a missing header has been reported since the last one
 }
+  claim if @reading is some(reading) { reading.batch.number == @batch_count }
 
 type Reading { syntax: Syntax, batch: Batch, segment: Segment? = none }
+
+spec fn Checker.open_batches(self) -> Int { Int(@reading is not none) }
+
+spec fn Checker.open_messages(self) -> Int {
+  Int(@reading is some(reading) and reading.batch.message is not none)
+}
+
+spec fn Checker.open_segments(self) -> Int {
+  Int(@reading is some(reading) and reading.segment is not none)
+}
 
 pub fn Checker.new() -> Checker { Checker {} }
 
@@ -29,9 +41,37 @@ pub fn Checker.feed(edit self, bytes: [u8], is_last: Bool, emit: fn(Ack)) -> Siz
   claim if is_last { result == bytes.size } else { bytes.size - result < lookahead }
   claim terminates
 
+  // Every message and batch that begins is acknowledged once, or else is the one that's still open.
+  // None is open when the input ends.
+  claim send_message.calls.size + @open_messages()
+    == Message.new.calls.size + (old self).open_messages()
+  claim send_batch.calls.size + @open_batches() == Batch.new.calls.size + (old self).open_batches()
+  claim if is_last { @reading is none }
+
+  // They're in order, since each is acknowledged before the next begins.
+  claim before send_message(_, _) {
+    send_message.calls.size + 1 == Message.new.calls.size + (old self).open_messages()
+  }
+
+  claim before send_batch(_, _) {
+    send_batch.calls.size + 1 == Batch.new.calls.size + (old self).open_batches()
+  }
+
+  // Batches are numbered as they begin, and each of their segments is passed on once.
+  claim @batch_count == old @batch_count + Batch.new.calls.size
+  claim Batch.add.calls.size + @open_segments()
+    == Segment.new.calls.size + (old self).open_segments()
+
   var at: Size = 0
   while at < bytes.size {
     decreases bytes.size - at
+    invariant send_message.calls.size + @open_messages()
+      == Message.new.calls.size + (old self).open_messages()
+    invariant send_batch.calls.size + @open_batches()
+      == Batch.new.calls.size + (old self).open_batches()
+    invariant @batch_count == old @batch_count + Batch.new.calls.size
+    invariant Batch.add.calls.size + @open_segments()
+      == Segment.new.calls.size + (old self).open_segments()
 
     used = @advance(bytes[at..], is_last, emit) else break
     at += used

@@ -1,5 +1,7 @@
 // These tests run the real main on a simulated machine.
 import server/scenarios { CommandResult, becomes_true, run_command, start_command }
+import ./maker { Maker }
+import ./model
 
 const sample: [u8] = embed "../samples/tangier.cmf"
 const message = "MSG+A'DAT'VSL'POL'POD'CON'WGT'END+8+A'"
@@ -37,6 +39,24 @@ test "standard input with no fault exits with 0" with scenarios {
 test "a fault outside any message exits with 1" with scenarios {
   with_tool(() => {
     expect run_command("", input: each("", "CMF?:+'{message}", "CMF?:+'FIN+0'x")).exit_code == 1
+  })
+}
+
+test "every acknowledgment is written, in order, and any fault exits with 1" (seed: u32)
+    with scenarios {
+  // The sound batches at the end make the input arrive in several pieces.
+  var maker = Maker(seed)
+  start = if seed % 4 == 0 { maker.batches() } else { maker.damaged(maker.batches()) }
+  input = concat([start, "CMF?:+'{message}FIN+1'".repeat(100)])
+
+  lines = model.expected_lines(input)
+  is_all_good = lines.all(line => line.starts_with("accepted ") or line.starts_with("closed "))
+  with_tool(() => {
+    scenarios.write_file("in", input)
+    expect run_command("in") == CommandResult {
+      exit_code: if is_all_good { 0 } else { 1 },
+      stdout: lines.join("\n") + "\n",
+    }
   })
 }
 
