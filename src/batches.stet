@@ -13,7 +13,7 @@ pub type Batch {
   pub readonly message: Message? = none,  // the one that's open
   accepted: Size = 0,
   refused: Size = 0,
-  trailer: Segment? = none,  // the latest segment, if it's a FIN
+  pub readonly trailer: Segment? = none,  // the latest segment, if it's a FIN
 }
   claim if @message is some(open) { open.is_up_to_date() }
   claim every method { @number == old @number }
@@ -21,6 +21,11 @@ pub type Batch {
 // How many of its messages have been acknowledged, and how many have begun.
 pub spec fn Batch.answered(self) -> Int { @accepted + @refused }
 pub spec fn Batch.begun(self) -> Int { @answered() + Int(@message is not none) }
+
+// Whether all that it holds is its number and its counts.
+pub spec fn Batch.is_between_messages(self) -> Bool {
+  self == Batch { number: @number, accepted: @accepted, refused: @refused }
+}
 
 pub fn Batch.new(number: Int) -> Batch { Batch { number } }
 
@@ -32,9 +37,10 @@ pub fn Batch.may_end_here(self) -> Bool { @message is none or @trailer is not no
 pub fn Batch.is_closed(self) -> Bool { @message is none and @trailer is not none }
 
 pub fn Batch.add(edit self, segment: Segment, emit: fn(Ack)) {
-  // Whatever came before, an MSG starts a message afresh and an END leaves none open.
+  // Whatever came before, an MSG starts a message afresh and an END leaves nothing of it behind.
   claim if segment.tag == :opening { @message == Message(segment) }
-  claim if segment.tag == :closing { @message is none }
+  claim if segment.tag == :closing { @is_between_messages() }
+  claim @trailer == if segment.tag == :batch_end { segment } else { none }
 
   // A message begins at an MSG, or at anything but a FIN when none is open. Any other segment
   // joins the open one.
@@ -79,6 +85,7 @@ pub fn Batch.add(edit self, segment: Segment, emit: fn(Ack)) {
 pub fn Batch.add_run(edit self, bytes: [u8], offset: Size, separators: Syntax) -> Size {
   claim result <= bytes.size
   claim self == Batch { ..old self, message: @message } and @begun() == (old self).begun()
+  claim if segments.read_tag(bytes, separators) == :closing { result == 0 and self == old self }
 
   // The fast path only runs inside a message, where `add` just passes a segment on.
   claim if old @message is none or old @trailer is not none { result == 0 and self == old self }

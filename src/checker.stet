@@ -19,6 +19,7 @@ pub type Checker {
   is_skipping: Bool = false,  // whether a missing header has been reported since the last one
 }
   claim if @reading is some(reading) { reading.batch.number == @batch_count }
+  claim if @reading?.segment is some(segment) { not segment.is_complete }
 
 type Reading { syntax: Syntax, batch: Batch, segment: Segment? = none }
 
@@ -92,6 +93,30 @@ fn Checker.advance(edit self, rest: [u8], is_last: Bool, emit: fn(Ack)) -> Size?
     not is_last and rest.size < lookahead
   }
 
+  // A header starts a batch wherever one may stand, and nothing else changes the separators.
+  spec header = if (old self).may_take_header() { syntax.read_header(rest) } else { none }
+  claim if header is some(declared) {
+    result == syntax.header_size
+      and @reading == Reading { syntax: declared, batch: Batch(@batch_count) }
+      and @batch_count == old @batch_count + 1
+  } else {
+    @batch_count == old @batch_count
+      and (@reading is none or @reading?.syntax == (old @reading)?.syntax)
+  }
+
+  // So while a message is open, its batch goes on with the same separators, unless a FIN is
+  // followed by a header.
+  claim if old @reading is some(was)
+      and was.batch.message is not none
+      and (was.batch.trailer is none or syntax.read_header(rest) is none) {
+    @reading is some(now) and now.syntax == was.syntax
+  }
+
+  // A properly closed message leaves nothing behind but the counts, whatever faults it had.
+  claim if old @reading is some(was) and was.closing_end(rest) is some(end) {
+    result == end and @is_between_messages(was.syntax)
+  }
+
   if @reading is some(reading) and reading.segment is not none { return @scan_segment(rest, emit) }
   if syntax.is_blank(rest[0]) { return 1 }
 
@@ -117,6 +142,33 @@ fn Checker.advance(edit self, rest: [u8], is_last: Bool, emit: fn(Ack)) -> Size?
   @scan_segment(rest, emit)
 }
 
+// Whether no segment has begun, and either no message is open or a FIN has just come.
+spec fn Checker.may_take_header(self) -> Bool {
+  reading = @reading else return true
+  reading.segment is none and (reading.batch.message is none or reading.batch.trailer is not none)
+}
+
+// Whether a batch with these separators is open, and holds nothing but its number and its counts.
+spec fn Checker.is_between_messages(self, separators: Syntax) -> Bool {
+  @reading is some(reading)
+    and reading == Reading { syntax: separators, batch: reading.batch }
+    and reading.batch.is_between_messages()
+}
+
+// If an END is being read or starts here, this is just after its first terminator that isn't
+// escaped.
+spec fn Reading.closing_end(self, rest: [u8]) -> Int? {
+  if @segment is some(segment) {
+    if segment.tag == :closing { segment.end_in(rest, @syntax) } else { none }
+  } else if rest.size > 3
+      and rest[..3] == "END".bytes
+      and @syntax.class_of(rest[3]) is :element | :terminator {
+    segments.end_of(rest, 0, @syntax)
+  } else {
+    none
+  }
+}
+
 fn Checker.expects_header(self) -> Bool {
   reading = @reading else return true
   reading.batch.may_end_here()
@@ -125,6 +177,9 @@ fn Checker.expects_header(self) -> Bool {
 fn Checker.scan_segment(edit self, rest: [u8], emit: fn(Ack)) -> Size {
   require rest.size > 0
   claim 0 < result <= rest.size
+  claim if old @reading is some(was) and was.closing_end(rest) is some(end) {
+    result == end and @is_between_messages(was.syntax)
+  }
 
   edit reading = @reading else panic("a batch is open")
   edit segment = reading.segment else panic("a segment has begun")

@@ -119,14 +119,21 @@ pub fn Message.add(edit self, segment: Segment) {
 pub simd fn Message.add_run(edit self, bytes: [u8], offset: Size, separators: Syntax) -> Size {
   claim same as Message.plain_add_run
   claim result <= bytes.size
+  claim if segments.read_tag(bytes, separators) == :closing { result == 0 and self == old self }
   claim @is_closed == old @is_closed
   claim if old @finding is not none { @finding == old @finding }
 
   var at: Size = 0
   loop {
     invariant if (old self).is_up_to_date() { @is_up_to_date() }
+    invariant if segments.read_tag(bytes, separators) == :closing { at == 0 and self == old self }
 
-    while at < bytes.size and syntax.is_blank(bytes[at]) { at += 1 }
+    while at < bytes.size and syntax.is_blank(bytes[at]) {
+      invariant if segments.read_tag(bytes, separators) == :closing { at == 0 }
+
+      at += 1
+    }
+
     at = @add_clean(bytes, at, offset, separators) else return at
   }
 }
@@ -228,11 +235,10 @@ fn Message.plain_add_clean(
 ) -> Size? {
   require at <= bytes.size
 
-  var segment = Segment(bytes[at..], faults.offset_after(offset, at), separators)
+  (segment, size) = segments.scan_whole(bytes[at..], faults.offset_after(offset, at), separators)
   if segment.tag is none | some(:opening | :closing | :batch_end) { return none }
   if segments.find_clean_end(bytes, at, separators) is none { return none }
 
-  end = at + segment.scan(bytes[at..], separators)
   @add(segment)
-  end
+  at + size
 }

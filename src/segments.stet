@@ -147,7 +147,7 @@ pub fn Segment.scan(edit self, bytes: [u8], syntax: Syntax) -> Size {
   claim @tag == old @tag and @start == old @start and @next.byte == old @next.byte + result
 
   // It stops at the first terminator that isn't escaped, by a byte of this piece or of the last.
-  spec end = end_of(bytes, Int(old @escape_at is not none), syntax)
+  spec end = (old self).end_in(bytes, syntax)
   claim if not old @is_complete {
     @is_complete == (end is not none) and result == (end else bytes.size)
   }
@@ -179,6 +179,24 @@ pub fn Segment.scan(edit self, bytes: [u8], syntax: Syntax) -> Size {
   }
 
   bytes.size
+}
+
+// The slow path's reading of a segment that comes in one piece, and how many bytes it read.
+pub fn scan_whole(bytes: [u8], start: Size, syntax: Syntax) -> (Segment, Size) {
+  claim result.0.tag == read_tag(bytes, syntax) and result.0.start == start
+  claim if end_of(bytes, 0, syntax) is some(end) { result.0.is_complete and result.1 == end }
+  claim if result.0.tag?.value_count is none and result.0.is_complete {
+    (result.0.flaw() is none) == is_clean(bytes, 0, syntax)
+  }
+
+  var segment = Segment(bytes, start, syntax)
+  size = segment.scan(bytes, syntax)
+  (segment, size)
+}
+
+// Where it ends in the next piece of input, if it does.
+pub spec fn Segment.end_in(self, bytes: [u8], syntax: Syntax) -> Int? {
+  end_of(bytes, Int(@escape_at is not none), syntax)
 }
 
 // Whether it isn't part of the envelope, and scanning it has nothing to carry on from.
