@@ -125,9 +125,6 @@ pub simd fn Message.add_run(edit self, bytes: [u8], offset: Size, separators: Sy
 
   var at: Size = 0
   loop {
-    invariant if (old self).is_up_to_date() { @is_up_to_date() }
-    invariant if segments.read_tag(bytes, separators) == :closing { at == 0 and self == old self }
-
     while at < bytes.size and syntax.is_blank(bytes[at]) {
       invariant if segments.read_tag(bytes, separators) == :closing { at == 0 }
 

@@ -98,8 +98,6 @@ pub inline fn find_clean_end(bytes: [u8], start: Size, syntax: Syntax) -> Size? 
 
     stops = syntax.stops(bytes, at)
     spec passed = at + stops.trailing_zeros()
-    prove every i in at..passed { not has_bit32(stops, i - at) }
-    prove every i in at..passed { syntax.class_of(bytes[i]) is :plain | :component | :element }
     proof data_is_passed_over(bytes, at, passed, syntax)
     if stops == 0 {
       at += block_size

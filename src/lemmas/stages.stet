@@ -72,7 +72,6 @@ proof fn stages_follow_order(tags: [Tag?], at: Int) {
 
   if at > 1 {
     stages_follow_order(tags, at - 1)
-    prove tags[..at][..at - 1] == tags[..at - 1]
     if stage_of(tags[..at - 1]) is some(stage) { finishing_takes_a_step(stage, tags, at - 1) }
   }
 }
@@ -142,8 +141,6 @@ pub proof fn order_has_required(tags: [Tag?]) {
   require is_in_order(tags)
   claim has_required(tags)
 
-  closing_is_in_order(tags)
-  prove has(tags, after_many(tags, 2, :party), :vessel)
   prove every at in 0..tags.size { has_its_parts(tags, at) } by { loop_has_its_parts(tags, at) }
 }
 
@@ -152,17 +149,9 @@ proof fn loop_has_its_parts(tags: [Tag?], at: Int) {
   claim has_its_parts(tags, at)
 
   stages_follow_order(tags, at + 1)
-  if has(tags, at, :vessel) {
-    prove stage_of(tags[..at + 1]) == :vessel
-    container_comes(tags, at + 3)
-  }
+  if has(tags, at, :vessel) { container_comes(tags, at + 3) }
 
-  if has(tags, at, :container) {
-    prove stage_of(tags[..at + 1]) == :container
-    gross_weight_comes(:container, tags, at + 1)
-  }
-
-  if has(tags, at, :goods) { prove stage_of(tags[..at + 1]) == :goods }
+  if has(tags, at, :container) { gross_weight_comes(:container, tags, at + 1) }
 }
 
 proof fn container_comes(tags: [Tag?], at: Int) {
@@ -180,9 +169,6 @@ proof fn gross_weight_comes(stage: Stage, tags: [Tag?], at: Int) {
   decreases tags.size - at
   claim has_gross_weight(tags, at)
 
-  prove at < tags.size
-
-  finishing_takes_a_step(stage, tags, at)
   if stage.next(tags[at]) is some(next) and next != :gross_weight {
     gross_weight_comes(next, tags, at + 1)
   }
