@@ -66,6 +66,13 @@ pub fn Batch.add(edit self, segment: Segment, emit: fn(Ack)) {
   spec is_sound = old @message is some(open) and open.is_sound_with(segment)
   claim before send_message(ack, _) { (ack.verdict is :accepted(_, _, _)) == is_sound }
   claim @accepted == old @accepted + Int(is_sound)
+  claim before send_message(ack, _) {
+    if ack.verdict is :accepted(vessels, containers, goods) and old @message is some(open) {
+      vessels == open.tags.count_of(:vessel)
+        and containers == open.tags.count_of(:container)
+        and goods == open.tags.count_of(:goods)
+    }
+  }
 
   @trailer = none
   if segment.tag == :batch_end {

@@ -3,7 +3,7 @@
 must only panic explicitly
 
 import ./faults { Fault, Problem, Spot }
-import ./syntax { Syntax, block_size }
+import ./syntax { Class, Syntax, block_size }
 import ./tags { Tag, ValueCount, max_values }
 
 // A tag and the separator after it.
@@ -155,7 +155,20 @@ pub fn Segment.scan(edit self, bytes: [u8], syntax: Syntax) -> Size {
     (@fault is none) == is_clean(bytes, 0, syntax)
   }
 
+  // In the envelope, a segment with no fault has kept all the data of each element, and no more.
+  claim every index in 0..(@value_count else 0) {
+    if not old @is_complete and @fault is none {
+      @values[index].bytes() == (old self).value_with(index, bytes, 0, syntax)
+    }
+  }
+
   for at, byte in bytes {
+    invariant every index in 0..(@value_count else 0) {
+      if not old @is_complete and @fault is none {
+        @value_with(index, bytes, at, syntax) == (old self).value_with(index, bytes, 0, syntax)
+      }
+    }
+
     invariant @next.byte == old @next.byte + at
     invariant old @is_complete or not @is_complete
     invariant end_of(bytes, at + Int(@escape_at is not none), syntax) == end
@@ -195,6 +208,29 @@ pub fn scan_whole(bytes: [u8], start: Size, syntax: Syntax) -> (Segment, Size) {
 // Where it ends in the next piece of input, if it does.
 pub spec fn Segment.end_in(self, bytes: [u8], syntax: Syntax) -> Int? {
   end_of(bytes, Int(@escape_at is not none), syntax)
+}
+
+// What one of its values is, once the bytes from `at` are added to it.
+spec fn Segment.value_with(self, index: ValueIndex, bytes: [u8], at: Int, syntax: Syntax) -> [u8] {
+  require at >= 0
+
+  @values[index].bytes()
+    + data_of(bytes, at, index + 1 - @next.element, @escape_at is not none, syntax)
+}
+
+// The data, without escape characters, of the element that's `ahead` element separators on.
+spec fn data_of(bytes: [u8], at: Int, ahead: Int, is_escaped: Bool, syntax: Syntax) -> [u8] {
+  require at >= 0
+  decreases bytes.size - at
+
+  if at >= bytes.size { return [] }
+  match if is_escaped { Class.plain } else { syntax.class_of(bytes[at]) } {
+    :terminator => []
+    :escape => data_of(bytes, at + 1, ahead, true, syntax)
+    :element => data_of(bytes, at + 1, ahead - 1, false, syntax)
+    _ if ahead == 0 => [bytes[at]] + data_of(bytes, at + 1, ahead, false, syntax)
+    else => data_of(bytes, at + 1, ahead, false, syntax)
+  }
 }
 
 // Whether it isn't part of the envelope, and scanning it has nothing to carry on from.
