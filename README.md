@@ -81,25 +81,65 @@ is 1, and `element` 0 is the tag. `in` says which vessel, container and goods it
 
 ## What's proved
 
+**Reading bytes**
 - A header is accepted exactly when it's as described above, and the byte classes then depend on that
   header alone.
+- A segment has a tag exactly when it starts with those letters and then an element separator or a
+  terminator. It ends at its first terminator that isn't escaped, even by the last byte of the piece
+  of input before.
+- In an `MSG`, `END` or `FIN` with no fault, each value is its element's data, without the escape
+  characters.
+- The fast path leaves a message just as scanning each segment a byte at a time would, with the same
+  count, place in the table and first fault. It may leave any segment to the slow path.
+
+**Judging a message**
 - Each step through the table gives the tag to the innermost open loop that can take it. It's refused
   exactly when no loop can, or when it would leave out a required segment.
-- A message is accepted only after a whole `END` whose count equals the checker's own count of its
-  segments, and only if it holds no fault.
-- Whatever came before in the batch, an `MSG` starts a message from nothing, and an `END` leaves none
-  open.
+- A message is accepted exactly when it's sound: no fault was found in a segment's bytes, its tags
+  follow the format, and its `END` has the number of its segments and repeats its reference.
+  src/format.stet states the format for this proof, apart from the program's table.
+- So an accepted message has its date and a vessel. Each vessel has both ports and a container, and
+  each container and all goods have their own weight. Its totals are the numbers of its `VSL`, `CON`
+  and `GDS` segments.
+
+**Keeping messages apart**
+- A header starts a batch when it comes outside a message or just after a `FIN`, and nothing else
+  changes the separators. So they stay the same while a message is open, unless it holds a `FIN` and
+  then a header.
+- A properly closed message, as NOTES.md defines it, leaves nothing behind but the counts and the
+  position. The next starts from nothing, with the same separators, and its own segments decide
+  whether it's accepted.
+- Every message that begins gets one acknowledgment, with the next number, before another begins. So
+  does every batch, after its messages. It's `closed` exactly when it ends with a `FIN` that has no
+  fault and has the number of its messages.
+
+**Limits**
 - The checker gets to the end of each piece of input, but for at most six bytes that it takes with
-  the next. It allocates no memory, apart from the buffers for input and output.
-- No index is out of range, and nothing overflows before 64 PiB of input. That a batch and a segment
-  are open whenever a segment is scanned is checked at run time.
+  the next. The command's loop carries over only those bytes, and empties its buffer of lines.
+- The checker allocates no memory. That's checked on the same code with its acknowledgments thrown
+  away, so it leaves out reading the input and making and writing the lines.
+- No index is out of range, and nothing overflows before 64 PiB of input.
+
+## What's checked at run time
+
+That a batch and a segment are open whenever a segment is scanned, and that the input is under 64 PiB.
 
 ## What's only tested
 
-The proofs start from segments that have been found. Splitting bytes into segments, recognizing tags,
-the fast path that counts most segments and passes them to the table, the table's contents, the
-positions and the text of each line are only tested. So is the whole rule that a fault in one closed
-message never gets the next refused.
+- **The whole, from bytes to lines.** Each proof above is about one layer. No claim joins them into one
+  about a whole input, so it's only tested that each layer is given the right bytes, separators and
+  offset, and that it makes no difference in what pieces the input arrives.
+- **Faults in a segment's bytes.** That a forbidden byte or a bad escape is found, and that nothing
+  else counts as one, is proved only for a segment that comes in one piece and isn't an `MSG`, `END`
+  or `FIN`. The rest is tested, and so are missing, extra and long values.
+- **What a refusal says:** which fault it names, and its position.
+- **The output:** that each acknowledgment is written, its text, the `skipped` lines and the exit code.
+- **That the fast path takes ordinary segments,** and doesn't leave them all to the slow one.
+- **The built program's memory.** Where there's a /proc, test/memory.py holds its peak to 8 MB, on nine
+  inputs of up to 380 MB.
 
 The tests compare all of the output with a separate, plain model's, on generated and damaged batches
-that arrive whole and in pieces. A script pipes inputs of up to 340 MB through the built program.
+that arrive whole and in pieces. src/isolation.tests uses no model. It puts generated damage, and any
+three of a list of stray envelope parts, in a message, and expects all that follows a properly closed
+one to be judged as if it weren't there. It also has each case that NOTES.md says the rule leaves out.
+test/large.py checks all of the built program's output, on inputs of up to 340 MB.
