@@ -86,6 +86,13 @@ test "input that's cut short anywhere is reported" {
   expect lines[lines.size - 1].starts_with(if size < 7 { "skipped " } else { "broken " })
 }
 
+test "a segment that's cut short is in its own loop, and not in the one before it" {
+  (last, place) =
+    each(("CON+ab", " in=vessel:1/container:2"), ("VSL+ab", " in=vessel:2"), ("END+81", ""))
+  expect check("{header}MSG+A'{body}{last}")[0]
+    == "refused message=1.1 ref=A problem=cut-short byte=43 segment=8 element=1 component=1{place}"
+}
+
 test "input with no header is skipped as far as the next one" {
   expect check("") == ["skipped problem=no-header byte=0"]
   expect check("CMF?:++{good}{header}FIN+0' {good}") == [
