@@ -93,6 +93,16 @@ test "a segment that's cut short is in its own loop, and not in the one before i
     == "refused message=1.1 ref=A problem=cut-short byte=43 segment=8 element=1 component=1{place}"
 }
 
+// This doesn't rely on the model. The tag may be one that can't come next.
+test "a segment that's cut short is placed as it would be with a forbidden byte there" (seed: u32) {
+  var maker = Maker(seed)
+  segments = maker.body()
+  tag = each(model.codes.words().filter(code => code != "MSG"))
+  input = concat([header, "MSG+A'", segments[..seed % segments.size].join(""), "{tag}+1"])
+  whole = check(concat([input, "\0'"]))[0]
+  expect check(input)[0] == whole.replace("forbidden-byte", "cut-short")
+}
+
 test "input with no header is skipped as far as the next one" {
   expect check("") == ["skipped problem=no-header byte=0"]
   expect check("CMF?:++{good}{header}FIN+0' {good}") == [

@@ -46,6 +46,32 @@ spec fn has_gross_weight(tags: [Tag?], at: Int) -> Bool {
   (has(tags, at, :weight) and not has(tags, at - 1, :goods)) or has_gross_weight(tags, at + 1)
 }
 
+// How many loops the latest segment is in, of a vessel, its container and that one's goods.
+pub spec fn Stage.depth(self) -> Int {
+  match self {
+    :opening | :date | :party | :message_note | :closing => 0
+    :vessel | :loading | :discharge | :vessel_reference | :vessel_note => 1
+    :container | :seal | :gross_weight | :container_note => 2
+    :goods | :net_weight | :hazard | :goods_reference | :goods_note => 3
+  }
+}
+
+// The numbers of the latest vessel, container and goods, each within the loop around it.
+pub spec fn latest_numbers(tags: [Tag?]) -> (Int, Int, Int) {
+  last = tags.last() else return (0, 0, 0)
+  counted(latest_numbers(tags[..tags.size - 1]), last)
+}
+
+pub spec fn counted(numbers: (Int, Int, Int), tag: Tag?) -> (Int, Int, Int) {
+  (vessel, container, goods) = numbers
+  match tag {
+    some(:vessel) => (vessel + 1, 0, goods)
+    some(:container) => (vessel, container + 1, 0)
+    some(:goods) => (vessel, container, goods + 1)
+    else => numbers
+  }
+}
+
 spec fn has(tags: [Tag?], at: Int, tag: Tag) -> Bool { 0 <= at < tags.size and tags[at] == tag }
 
 // Each of the rest takes all that it can from `at`, and returns where it stopped. It returns none

@@ -87,6 +87,17 @@ data Frame {
 // A place in a message: the numbers of its vessel, container and goods, as far as `innermost`.
 pub data Place { innermost: Loop, numbers: [Int; loop_count] }
 
+// Whether it names just the loops that the last of these tags is in.
+pub spec fn Place.is_of_last(self, tags: [Tag?]) -> Bool {
+  depth = Int(@innermost)
+  (vessel, container, goods) = format.latest_numbers(tags)
+  format.stage_of(tags) is some(stage)
+    and stage.depth() == depth
+    and (depth < 1 or @numbers[1] == vessel)
+    and (depth < 2 or @numbers[2] == container)
+    and (depth < 3 or @numbers[3] == goods)
+}
+
 // Why a segment can't come next.
 pub type Refusal =
   | misplaced                       // no open loop can take it
@@ -97,7 +108,14 @@ pub type Walk { stack: [Frame; loop_count], depth: Depth, totals: [Int; loop_cou
   claim every depth in 0..@depth { rows[@stack[depth].last].opens == Loop.all[depth + 1] }
   claim Int(rows[@stack[@depth].last].opens else rows[@stack[@depth].last].owner) == @depth
 
+  // Each open loop is the latest that its parent opened.
+  claim every depth in 0..@depth { @stack[depth + 1].number == @stack[depth].children }
+
 pub spec fn Walk.stage(self) -> Stage { Stage.all[@stack[@depth].last] }
+
+pub spec fn Walk.latest_numbers(self) -> (Int, Int, Int) {
+  (@stack[0].children, @stack[1].children, @stack[2].children)
+}
 
 // Starts a walk just after a message's opening segment.
 pub fn Walk.new() -> Walk {
@@ -140,6 +158,10 @@ pub inline fn Walk.step(edit self, tag: Tag) -> Refusal? {
     @total(:vessel) == (old self).total(:vessel) + Int(tag == :vessel)
       and @total(:container) == (old self).total(:container) + Int(tag == :container)
       and @total(:goods) == (old self).total(:goods) + Int(tag == :goods)
+  }
+
+  claim if result is none {
+    @latest_numbers() == format.counted((old self).latest_numbers(), tag)
   }
 
   var skipped: RowIndex? = none
@@ -210,10 +232,17 @@ inline fn Walk.enter(edit self, depth: Depth, index: RowIndex) {
   }
 }
 
-pub fn Walk.innermost(self) -> Loop { Loop.all[@depth] }
+pub fn Walk.innermost(self) -> Loop {
+  claim Int(result) == @stage().depth()
+
+  Loop.all[@depth]
+}
 
 // Says which vessel, container and goods are open, as far in as the given loop.
 pub fn Walk.place(self, innermost: Loop) -> Place {
+  claim result.innermost == innermost
+  claim every depth in 0..=Int(innermost) { result.numbers[depth] == @stack[depth].number }
+
   var numbers = [0; loop_count]
   for depth in 0..=Int(innermost) { numbers[depth] = @stack[depth].number }
   Place { innermost, numbers }

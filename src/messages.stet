@@ -51,6 +51,7 @@ pub spec fn Message.is_up_to_date(self) -> Bool {
         and @walk.total(:vessel) == @tags.count_of(:vessel)
         and @walk.total(:container) == @tags.count_of(:container)
         and @walk.total(:goods) == @tags.count_of(:goods)
+        and @walk.latest_numbers() == format.latest_numbers(@tags)
     } else {
       stage is none | some(:closing)
     }
@@ -93,6 +94,13 @@ pub fn Message.add(edit self, segment: Segment) {
   // Nothing undoes a refusal, and a segment that passes over a required one causes a refusal.
   claim if old @finding is not none { @finding == old @finding }
   claim if @finding is none { segment.tag is some(tag) and (old @walk).permits(tag) }
+
+  // A fault in a segment whose tag may come next is placed in that segment's own loop.
+  spec with_tag = old @tags + [segment.tag]
+  claim if (old self).is_up_to_date() and old @finding is none and @finding is some(finding) {
+    finding.segment == with_tag.size
+      and (format.stage_of(with_tag) is none or finding.place.is_of_last(with_tag))
+  }
 
   claim if @is_closed and not old @is_closed {
     segment.tag == :closing

@@ -57,7 +57,7 @@ test "a message needs an opening segment with a reference" {
 }
 
 test "a message that isn't closed is refused" {
-  expect fault_of("{unclosed}END+8+A") == (:cut_short, 8, 37, :container)
+  expect fault_of("{unclosed}END+8+A") == (:cut_short, 8, 37, :message)
 
   var message = message_of(unclosed)
   message.interrupt(30)

@@ -115,13 +115,16 @@ fn Descent.refusal(self, flaw: Flaw, path: [Text]) -> Refused {
   Refused { text: flaw.text(" segment={@at + 1}") + place }
 }
 
-// Fails unless the next segment is whole, and has a tag that some open loop still permits.
+// Fails unless the next segment has a tag that some open loop still permits.
 fn Descent.look(self, permitted: [Part], path: [Text]) {
   unclosed = "missing-segment expected=END"
   segment = @segments.get(@at) else fail @refusal(Flaw { problem: unclosed, byte: @end }, path)
   here = Flaw { problem: unclosed, byte: segment.start() }
   if segment.tag == "FIN" { fail @refusal(here, path) }
-  if segment.is_cut and segment.flaw is some(flaw) { fail @refusal(flaw, path) }
+  if segment.tag == "" and segment.is_cut and segment.flaw is some(flaw) {
+    fail @refusal(flaw, path)
+  }
+
   if segment.tag == "" { fail @refusal(Flaw { ..here, problem: "unknown-tag" }, path) }
   if not permitted.any(part => part.tag == segment.tag) {
     fail @refusal(Flaw { ..here, problem: "misplaced-segment found={segment.tag}" }, path)
