@@ -33,8 +33,12 @@
    the input arrives.
 
 ## Other rules that a user would notice
-- If one segment has several faults, the one that's reported is the first of these: being cut short,
-  its tag, its place in the table, its bytes, its count, its reference.
+- If one segment has several faults, the one that's reported is the first of these: its tag, its place
+  in the table, being cut short, its bytes, its count, its reference. But one that's cut short and has
+  no known tag is `cut-short`, since the tag may be what was cut.
+- A fault's `in` is the loop that takes its segment. If no loop does, it's the one that lacks a required
+  segment, and otherwise the innermost that's open. A message that never gets its `END` is in the loop
+  where it broke off.
 - An `MSG` or a `FIN` inside a message refuses that message for its missing `END`. The `MSG` opens a
   new one. The `FIN` ends the batch only if a header or the end of the input comes next.
 - Anywhere else inside a message, a header is only a faulty segment. So if a batch breaks off inside a

@@ -101,6 +101,8 @@ is 1, and `element` 0 is the tag. `in` says which vessel, container and goods it
 - So an accepted message has its date and a vessel. Each vessel has both ports and a container, and
   each container and all goods have their own weight. Its totals are the numbers of its `VSL`, `CON`
   and `GDS` segments.
+- A fault in a segment after the `MSG` has that segment's number. If its tag may come next, the fault
+  is placed in the vessel, container and goods that the segment belongs to.
 
 **Keeping messages apart**
 - A header starts a batch when it comes outside a message or just after a `FIN`, and nothing else
@@ -132,7 +134,8 @@ That a batch and a segment are open whenever a segment is scanned, and that the 
 - **Faults in a segment's bytes.** That a forbidden byte or a bad escape is found, and that nothing
   else counts as one, is proved only for a segment that comes in one piece and isn't an `MSG`, `END`
   or `FIN`. The rest is tested, and so are missing, extra and long values.
-- **What a refusal says:** which fault it names, and its position.
+- **What a refusal says:** which fault it names, and its byte, element and component. So is the rest of
+  its position, where the tag can't come next or the `MSG` or `END` is missing.
 - **The output:** that each acknowledgment is written, its text, the `skipped` lines and the exit code.
 - **That the fast path takes ordinary segments,** and doesn't leave them all to the slow one.
 - **The built program's memory.** Where there's a /proc, test/memory.py holds its peak to 8 MB, on nine

@@ -112,9 +112,10 @@ pub fn Message.add(edit self, segment: Segment) {
   @segment_count += 1
   if @finding is not none { return }
 
-  if segment.is_complete {
-    tag = segment.tag else return @refuse(segment.fault_at_start(:unknown_tag))
+  if segment.tag is some(tag) {
     if not @follow(tag, segment.start) { return }
+  } else if segment.is_complete {
+    return @refuse(segment.fault_at_start(:unknown_tag))
   }
 
   if segment.flaw() is some(fault) { return @refuse(fault) }
