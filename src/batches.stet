@@ -27,7 +27,11 @@ pub spec fn Batch.is_between_messages(self) -> Bool {
   self == Batch { number: @number, accepted: @accepted, refused: @refused }
 }
 
-pub fn Batch.new(number: Int) -> Batch { Batch { number } }
+pub fn Batch.new(number: Int) -> Batch {
+  claim result.number == number and result.begun() == 0 and result.is_between_messages()
+
+  Batch { number }
+}
 
 // Inside a message, bytes that look like a header are only a faulty segment. If they changed the
 // separators, they would spoil the messages after that one.

@@ -34,6 +34,15 @@ pub type Segment {
 // Starts a segment at offset `start` of the input. This only looks ahead at `head`, which has at
 // least `head_size` bytes unless the input ends sooner, so pass those bytes to `scan` as well.
 pub fn Segment.new(head: [u8], start: Size, syntax: Syntax) -> Segment {
+  // `scan` only promises the values that are counted here, and adds to what they already hold.
+  claim result.value_count == match result.tag {
+    some(:opening | :batch_end) => 1
+    some(:closing) => 2
+    else => none
+  }
+
+  claim result.next.element == 0 and every value in result.values { value.bytes().is_empty() }
+
   tag = read_tag(head, syntax)
   Segment { tag, start, next: Spot { byte: start }, value_count: tag?.value_count }
 }
@@ -245,6 +254,8 @@ pub fn Segment.fault_at_start(self, problem: Problem) -> Fault {
 
 // The fault in a segment that has been read as far as the input goes.
 pub fn Segment.flaw(self) -> Fault? {
+  claim (result is none) == (@is_complete and @fault is none)
+
   if @is_complete { @fault } else { Fault { problem: :cut_short, spot: @next } }
 }
 

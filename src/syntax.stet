@@ -29,7 +29,11 @@ pub type Syntax { classes: [Class; 256], escape: u8, component: u8, element: u8,
 pub fn Syntax.class_of(self, byte: u8) -> Class { @classes[byte] }
 
 // Whether this is one of the four bytes that the header declared.
-pub fn Syntax.is_declared(self, byte: u8) -> Bool { @classes[byte] is not :plain | :forbidden }
+pub fn Syntax.is_declared(self, byte: u8) -> Bool {
+  claim result == (byte == @escape or byte == @component or byte == @element or byte == @terminator)
+
+  @classes[byte] is not :plain | :forbidden
+}
 
 // Returns a bit for each of the `block_size` bytes from `at` that's a terminator, an escape
 // character or forbidden.
@@ -108,6 +112,8 @@ pub fn is_blank(byte: u8) -> Bool { byte is ' ' | '\t' | '\r' | '\n' }
 
 // Letters, digits and spaces are needed for tags and data, and bytes above 127 for UTF-8.
 fn can_declare(byte: u8) -> Bool {
+  claim result == (byte < 128 and byte != ' ' and not byte.is_digit() and not byte.is_letter())
+
   byte < 128 and byte is not ' ' | '0'..='9' | 'A'..='Z' | 'a'..='z'
 }
 
