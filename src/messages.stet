@@ -118,6 +118,12 @@ pub fn Message.add(edit self, segment: Segment) {
     return @refuse(segment.fault_at_start(:unknown_tag))
   }
 
+  // The walk now stands where this segment's tag has taken it.
+  prove if (old self).is_up_to_date() and segment.tag is not none {
+    format.stage_of(with_tag) == @walk.stage()
+      and format.latest_numbers(with_tag) == @walk.latest_numbers()
+  }
+
   if segment.flaw() is some(fault) { return @refuse(fault) }
   if segment.tag != :closing { return }
   if @closing_fault(segment) is some(fault) { @refuse(fault) } else { @is_closed = true }
