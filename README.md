@@ -18,6 +18,9 @@ It exits with 0 if there's no fault, 1 if there's any, 2 for a wrong option or i
 read, and 3 if output was lost. On a 2.1 GHz core it checks 400 to 650 MB of ordinary manifests a
 second. It took under 1 MB of memory for 20 GB of them, and under 3 MB for nothing but faults.
 
+Check each transfer in a run of its own. If a batch breaks off inside a message, the next one in the
+same input is read with the old separators, and its messages can be misjudged. NOTES.md has more.
+
 ## The format
 
 The input is one or more batches. Each has a header, any number of messages, and `FIN` with the
@@ -144,5 +147,6 @@ That a batch and a segment are open whenever a segment is scanned, and that the 
 The tests compare all of the output with a separate, plain model's, on generated and damaged batches
 that arrive whole and in pieces. src/isolation.tests uses no model. It puts generated damage, and any
 three of a list of stray envelope parts, in a message, and expects all that follows a properly closed
-one to be judged as if it weren't there. It also has each case that NOTES.md says the rule leaves out.
+one to be judged as if it weren't there. It tries every change of one byte in a small message, and has
+each case that NOTES.md says the rules leave out.
 test/large.py checks all of the built program's output, on inputs of up to 340 MB.

@@ -8,6 +8,11 @@ const usual = "CMF?:+'"
 const good = "MSG+A'DAT'VSL'POL'POD'CON'WGT'END+8+A'"
 const accepted = "accepted ref=A vessels=1 containers=1 goods=0"
 
+// A sound message that can be told from `good`, and a batch of it with other separators.
+const next = "MSG+Z'DAT'VSL'POL'POD'CON'WGT'END+8+Z'"
+const other_batch = "CMF\\^|~MSG|Z~DAT~VSL~POL~POD~CON~WGT~END|8|Z~FIN|1~"
+const next_accepted = "accepted ref=Z vessels=1 containers=1 goods=0"
+
 // The lines about messages, without their numbers.
 fn verdicts(input: [u8]) -> List<Text> {
   check(input)
@@ -101,6 +106,26 @@ test "that holds for any three stray parts of an envelope, before or inside its 
   }
 }
 
+// This asks what a sender would, without NOTES.md's definition of "properly closed".
+test "no one byte or stray part gets the next message refused, unless it escapes the terminator" {
+  set_time_limit(120s)
+  var strays = hard_parts.map(part => copy part.bytes)
+  for byte in 0..256 { strays.push([u8(byte)]) }
+
+  // Each goes before any byte, or in place of any but the last.
+  at = each(0..good.size)
+  rest = good.bytes[at + each(0..=Int(at < good.size - 1))..]
+  for stray in strays {
+    // Before the first byte, a whole FIN or header isn't inside the message. It's a real one.
+    if at == 0 and (stray == "FIN+1'".bytes or is_header(stray)) { continue }
+
+    damaged = concat([good.bytes[..at], stray, rest])
+    is_next_accepted = verdicts(concat([usual, damaged, next])).last() == next_accepted
+    expect is_next_accepted == (not damaged.ends_with("?'"))
+    expect verdicts(concat([usual, damaged, "FIN+1'", other_batch])).last() == next_accepted
+  }
+}
+
 test "an END whose terminator is escaped takes in the next MSG, and no more" {
   expect check("{usual}{good.replace("8+A'", "8+A?'")}{good}{good}FIN+3'") == [
     "refused message=1.1 ref=A problem=extra-value byte=49 segment=8 element=3 component=1",
@@ -132,4 +157,34 @@ test "with any segment between them, a FIN and a header are only faults" {
 test "a FIN after a stray END is between messages, so it ends the batch" {
   expect check("{usual}MSG+B'END+2+B'FIN+1'END+4+B'{good}")[1..]
     == ["closed batch=1 accepted=0 refused=1", "skipped problem=no-header byte=27"]
+}
+
+test "a header after a stray END is between messages, so it starts a batch" {
+  expect verdicts("{usual}MSG+B'END'CMF\\^|~'END+4+B'{good}")[1..]
+    == ["refused problem=cut-short byte=71 segment=1 element=0 component=1"]
+}
+
+// The rest show the price of the rule, which NOTES.md puts to the owner.
+
+test "after a batch that breaks off inside a message, one with another terminator gets no lines" {
+  expect check("{usual}MSG+B'DAT'{other_batch}") == [
+    "refused message=1.1 ref=B problem=cut-short byte=68 segment=3 element=0 component=1",
+    "broken batch=1 accepted=0 refused=1 problem=missing-segment expected=FIN byte=68 element=0 component=1",
+  ]
+}
+
+test "after a batch that breaks off inside a message, one with another escape is misread" {
+  // By its own header, the first message is sound, and the second's WGT is only data in its CON.
+  sound = good.replace("VSL'", "VSL+L!'ATLAS'")
+  weightless = good.replace("CON'", "CON+1!'")
+  batch = "CMF!:+'{sound}{weightless}FIN+2'"
+  expect verdicts(batch).map(line => line == accepted) == [true, false]
+  expect verdicts("{usual}MSG+B'DAT'{batch}").map(line => line == accepted) == [false, false, true]
+}
+
+test "a FIN with no terminator takes in the next header, so that batch is skipped" {
+  expect check("{usual}FIN+0\n{usual}{good}FIN+1'") == [
+    "broken batch=1 accepted=0 refused=0 problem=forbidden-byte byte=12 element=1 component=1",
+    "skipped problem=no-header byte=20",
+  ]
 }
