@@ -123,11 +123,12 @@ is 1, and `element` 0 is the tag. `in` says which vessel, container and goods it
   the next. The command's loop carries over only those bytes, and empties its buffer of lines.
 - The checker allocates no memory. That's checked on the same code with its acknowledgments thrown
   away, so it leaves out reading the input and making and writing the lines.
-- No index is out of range, and nothing overflows before 64 PiB of input.
+- No index is out of range.
 
 ## What's checked at run time
 
-That a batch and a segment are open whenever a segment is scanned, and that the input is under 64 PiB.
+That a batch and a segment are open whenever a segment is scanned, that the input is under 64 PiB, and
+that no count overflows.
 
 ## What's only tested
 
@@ -138,7 +139,8 @@ That a batch and a segment are open whenever a segment is scanned, and that the 
   else counts as one, is proved only for a segment that comes in one piece and isn't an `MSG`, `END`
   or `FIN`. The rest is tested, and so are missing, extra and long values.
 - **What a refusal says:** which fault it names, and its byte, element and component. So is the rest of
-  its position, where the tag can't come next or the `MSG` or `END` is missing.
+  its position, where the tag can't come next or the `MSG` or `END` is missing, and that the
+  acknowledgment is given the position that was found.
 - **The output:** that each acknowledgment is written, its text, the `skipped` lines and the exit code.
 - **That the fast path takes ordinary segments,** and doesn't leave them all to the slow one.
 - **The built program's memory.** Where there's a /proc, test/memory.py holds its peak to 8 MB, on nine
