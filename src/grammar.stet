@@ -108,8 +108,10 @@ pub type Walk { stack: [Frame; loop_count], depth: Depth, totals: [Int; loop_cou
   claim every depth in 0..@depth { rows[@stack[depth].last].opens == Loop.all[depth + 1] }
   claim Int(rows[@stack[@depth].last].opens else rows[@stack[@depth].last].owner) == @depth
 
-  // Each open loop is the latest that its parent opened.
-  claim every depth in 0..@depth { @stack[depth + 1].number == @stack[depth].children }
+  // Each open loop is the latest that its parent opened. An `every` here slows `step`'s proof.
+  claim @depth < 1 or @stack[1].number == @stack[0].children
+  claim @depth < 2 or @stack[2].number == @stack[1].children
+  claim @depth < 3 or @stack[3].number == @stack[2].children
 
 pub spec fn Walk.stage(self) -> Stage { Stage.all[@stack[@depth].last] }
 
