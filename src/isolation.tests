@@ -139,16 +139,6 @@ test "an END that ends in an escaped escape character is properly closed" {
   expect verdicts("{usual}{good.replace("8+A'", "8+A??'")}{good}")[1..] == [accepted]
 }
 
-test "a FIN and a header end the batch, so an END after them closes nothing" {
-  expect check("{usual}MSG+B'FIN+1'CMF+:?'END+4+B'{good}{good.replace("+", "?")}FIN?2'") == [
-    "refused message=1.1 ref=B problem=missing-segment expected=END byte=13 segment=2 element=0 component=1",
-    "closed batch=1 accepted=0 refused=1",
-    "refused message=2.1 problem=missing-segment expected=MSG byte=26 segment=1 element=0 component=1",
-    "accepted message=2.2 ref=A vessels=1 containers=1 goods=0",
-    "closed batch=2 accepted=1 refused=1",
-  ]
-}
-
 test "with any segment between them, a FIN and a header are only faults" {
   between = each("'", "NTE'", "XYZ'", "MSG+C'")
   expect verdicts("{usual}MSG+B'FIN+1'{between}CMF+:?'END+4+B'{good}").last() == accepted
@@ -165,22 +155,6 @@ test "a header after a stray END is between messages, so it starts a batch" {
 }
 
 // The rest show the price of the rule, which NOTES.md puts to the owner.
-
-test "after a batch that breaks off inside a message, one with another terminator gets no lines" {
-  expect check("{usual}MSG+B'DAT'{other_batch}") == [
-    "refused message=1.1 ref=B problem=cut-short byte=68 segment=3 element=0 component=1",
-    "broken batch=1 accepted=0 refused=1 problem=missing-segment expected=FIN byte=68 element=0 component=1",
-  ]
-}
-
-test "after a batch that breaks off inside a message, one with another escape is misread" {
-  // By its own header, the first message is sound, and the second's WGT is only data in its CON.
-  sound = good.replace("VSL'", "VSL+L!'ATLAS'")
-  weightless = good.replace("CON'", "CON+1!'")
-  batch = "CMF!:+'{sound}{weightless}FIN+2'"
-  expect verdicts(batch).map(line => line == accepted) == [true, false]
-  expect verdicts("{usual}MSG+B'DAT'{batch}").map(line => line == accepted) == [false, false, true]
-}
 
 test "a FIN with no terminator takes in the next header, so that batch is skipped" {
   expect check("{usual}FIN+0\n{usual}{good}FIN+1'") == [

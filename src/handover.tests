@@ -1,0 +1,53 @@
+// How one batch gives way to the next. One sender's fault mustn't cost the next sender an answer.
+import ./helpers { check }
+
+const usual = "CMF?:+'"
+const good = "MSG+C'DAT'VSL'POL'POD'CON'WGT'END+8+C'"
+const other_batch = "CMF!^|~MSG|C~DAT~VSL~POL~POD~CON~WGT~END|8|C~FIN|1~"
+
+test "after a batch that breaks off inside a message, one with another terminator is read" {
+  expect check("{usual}MSG+B'DAT'{other_batch}") == [
+    "refused message=1.1 ref=B problem=missing-segment expected=END byte=17 segment=3 element=0 component=1",
+    "broken batch=1 accepted=0 refused=1 problem=missing-segment expected=FIN byte=17 element=0 component=1",
+    "accepted message=2.1 ref=C vessels=1 containers=1 goods=0",
+    "closed batch=2 accepted=1 refused=0",
+  ]
+}
+
+test "after a batch that breaks off inside a message, the next has its own escape character" {
+  expect check("{usual}MSG+B'CMF!:+'MSG+C'DAT'VSL'POL'POD'CON+1!'WGT'END+8+C'FIN+1'") == [
+    "refused message=1.1 ref=B problem=missing-segment expected=END byte=13 segment=2 element=0 component=1",
+    "broken batch=1 accepted=0 refused=1 problem=missing-segment expected=FIN byte=13 element=0 component=1",
+    "refused message=2.1 ref=C problem=missing-segment expected=WGT byte=53 segment=7 element=0 component=1 in=vessel:1/container:1",
+    "closed batch=2 accepted=0 refused=1",
+  ]
+}
+
+test "a closed message that holds a FIN and a header doesn't spoil the next" {
+  expect check("{usual}MSG+B'FIN+1'CMF+:?'END+4+B'{good}FIN+2'") == [
+    "refused message=1.1 ref=B problem=missing-segment expected=END byte=13 segment=2 element=0 component=1",
+    "accepted message=1.2 ref=C vessels=1 containers=1 goods=0",
+    "closed batch=1 accepted=1 refused=1",
+  ]
+}
+
+test "any number of blanks may come between a header in a message and its MSG" {
+  blanks = "\r\n \t".repeat(each(0, 10, 1000))
+  expect check("{usual}MSG+B'DAT'VSL'\n{usual}{blanks}{good}FIN+1'") == [
+    "refused message=1.1 ref=B problem=missing-segment expected=END byte=22 segment=4 element=0 component=1 in=vessel:1",
+    "broken batch=1 accepted=0 refused=1 problem=missing-segment expected=FIN byte=22 element=0 component=1",
+    "accepted message=2.1 ref=C vessels=1 containers=1 goods=0",
+    "closed batch=2 accepted=1 refused=0",
+  ]
+}
+
+test "a header in a message only starts a batch if the MSG after it has its separators" {
+  expect check("{usual}MSG+B'CMF!^|~MSG+X'END+3+B'{good}MSG+D'FIN+3'{other_batch}") == [
+    "refused message=1.1 ref=B problem=unknown-tag byte=13 segment=2 element=0 component=1",
+    "accepted message=1.2 ref=C vessels=1 containers=1 goods=0",
+    "refused message=1.3 ref=D problem=missing-segment expected=END byte=78 segment=2 element=0 component=1",
+    "closed batch=1 accepted=1 refused=2",
+    "accepted message=2.1 ref=C vessels=1 containers=1 goods=0",
+    "closed batch=2 accepted=1 refused=0",
+  ]
+}
