@@ -145,11 +145,11 @@ test "nothing inside a closed message gets the next one refused" (seed: u32) {
   var maker = Maker(seed)
   var inside = maker.damaged(maker.body().join(""))
 
-  // After a stray END, a FIN or a header is outside the message, and so it's a real one. A FIN
-  // with a header after it is always real. Those end the batch, so they're left to
-  // isolation.tests, which rewrites nothing.
+  // After a stray END, a FIN or a header is outside the message, and so it's a real one. A header
+  // with an MSG after it is always real. Those end the batch, so they're left to isolation.tests,
+  // which rewrites nothing.
   if inside.contains("END") { inside = inside.replace("FIN", "FIX").replace("CMF", "CMX") }
-  if inside.contains("FIN") { inside = inside.replace("CMF", "CMX") }
+  if inside.contains("MSG") { inside = inside.replace("CMF", "CMX") }
 
   // The x uses up any escape character that the damage ends with.
   lines = check(concat([header, "MSG+B'", inside, "x'END+1+B'", good, "FIN+2'"]))

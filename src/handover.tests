@@ -1,5 +1,6 @@
 // How one batch gives way to the next. One sender's fault mustn't cost the next sender an answer.
 import ./helpers { check }
+import ./maker { Maker }
 
 const usual = "CMF?:+'"
 const good = "MSG+C'DAT'VSL'POL'POD'CON'WGT'END+8+C'"
@@ -50,4 +51,30 @@ test "a header in a message only starts a batch if the MSG after it has its sepa
     "accepted message=2.1 ref=C vessels=1 containers=1 goods=0",
     "closed batch=2 accepted=1 refused=0",
   ]
+}
+
+fn without_numbers(lines: [Text]) -> List<Text> {
+  lines.map(line => {
+    line.words().filter(word => word.cut('=').0 is not "message" | "batch").join(" ")
+  })
+}
+
+// Expects each transfer to get the lines that it gets in a run of its own. This uses no model.
+fn expect_apart(first: [u8], second: [u8]) {
+  // Blanks stand in for the first, so that the positions in the second stay the same.
+  apart = check(first) + check(concat([" ".repeat(first.size), second]))
+  expect without_numbers(check(concat([first, second]))) == without_numbers(apart)
+}
+
+test "a batch that breaks off between segments, and one that begins with a message, stay apart" (
+  seed: u32,
+) {
+  var maker = Maker(seed)
+  first = maker.broken_batch()
+  start = concat([maker.header(), maker.blanks()])
+  rest = concat([maker.message(), maker.batches()])
+  expect_apart(first, concat([start, rest]))
+
+  // All that it needs of the message is its tag.
+  expect_apart(first, concat([start, rest[..4], maker.damaged(rest[4..])]))
 }

@@ -5,6 +5,7 @@ import ./helpers { check }
 import ./maker { Maker }
 
 const usual = "CMF?:+'"
+const blanks = ascii_set(" \t\r\n")
 const good = "MSG+A'DAT'VSL'POL'POD'CON'WGT'END+8+A'"
 const accepted = "accepted ref=A vessels=1 containers=1 goods=0"
 
@@ -23,14 +24,14 @@ fn verdicts(input: [u8]) -> List<Text> {
 // Where a message stops, as an offset in its own bytes.
 type Ending =
   | closed(Int)      // just after its END
-  | next_batch(Int)  // at a header that follows a FIN
+  | next_batch(Int)  // at a header that has an MSG after it
   | still_open(Int)  // the bytes ran out, and this is where the last whole segment ended
 
 fn ending_of(message: [u8], header: [u8]) -> Ending {
-  var at = 0, follows_fin = false
+  var at = 0
   loop {
-    start = message.skip(at, ascii_set(" \t\r\n"))
-    if follows_fin and is_header(message[start..]) { return :next_batch(start) }
+    start = message.skip(at, blanks)
+    if is_header_and_opening(message[start..]) { return :next_batch(start) }
 
     var end = start
     while end < message.size and message[end] != header[6] {
@@ -41,7 +42,6 @@ fn ending_of(message: [u8], header: [u8]) -> Ending {
     at = end + 1
     has_tag = end >= start + 3 and header[5..].has(message[start + 3])
     if has_tag and message[start..].starts_with("END") { return :closed(at) }
-    follows_fin = has_tag and message[start..].starts_with("FIN")
   }
 }
 
@@ -50,6 +50,12 @@ fn is_header(bytes: [u8]) -> Bool {
   bytes.starts_with("CMF")
     and Set.of(declared).size == 4
     and declared.all(b => b < 128 and b != ' ' and not b.is_letter() and not b.is_digit())
+}
+
+fn is_header_and_opening(bytes: [u8]) -> Bool {
+  if not is_header(bytes) { return false }
+  after = bytes[bytes.skip(7, blanks)..]
+  after.size > 3 and after.starts_with("MSG") and bytes[5..7].has(after[3])
 }
 
 // `damaged` starts with a whole MSG, and `sound` is a message with no fault.
@@ -88,9 +94,11 @@ const hard_parts: List<Text> = [
   "FIN",
   usual,
   "CMF+:?'",
+  "CMF!^|~",
   "END'",
   "END+",
   "MSG+C'",
+  "MSG|",
   "?",
   "'",
   "\n",

@@ -20,6 +20,27 @@ pub fn Maker.batches(edit self) -> List<u8> {
   out
 }
 
+// A batch that stops between two segments, which may be inside a message or just after a stray
+// part.
+pub fn Maker.broken_batch(edit self) -> List<u8> {
+  var out = @header()
+  for _ in 0..@rng.below(2) { out.extend(@message()) }
+  segments = [@segment("MSG", [@value(2)])] + @body()
+  out.extend(segments[..@rng.below(segments.size + 1)].join(""))
+  for _ in 0..@rng.below(3) {
+    stray = ["FIN", "END", "XYZ"][@rng.below(3)]
+    out.extend(
+      if @rng.below(4) == 0 { concat(["CMF", @declared]) } else { @segment(stray, [@value(1)]) }
+    )
+  }
+
+  concat([out, @blanks()])
+}
+
+pub fn Maker.blanks(edit self) -> List<u8> {
+  List.filled_by(@rng.below(if @rng.below(4) == 0 { 80 } else { 3 }), _ => @pick(" \t\r\n"))
+}
+
 // Chooses the separators for all that's made after it.
 pub fn Maker.header(edit self) -> List<u8> {
   var choices = copy "?:+'|~\\%\n\r\t".bytes + [0, 29, 127]
