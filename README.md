@@ -18,8 +18,9 @@ It exits with 0 if there's no fault, 1 if there's any, 2 for a wrong option or i
 read, and 3 if output was lost. On a 2.1 GHz core it checks 400 to 650 MB of ordinary manifests a
 second. It took under 1 MB of memory for 20 GB of them, and under 3 MB for nothing but faults.
 
-Check each transfer in a run of its own. If a batch breaks off inside a message, the next one in the
-same input is read with the old separators, and its messages can be misjudged. NOTES.md has more.
+Several transfers can go through one run, with one limit. Inside a message, a header isn't seen if it
+comes in the middle of a segment, or if no `MSG` follows it, as in an empty batch. What comes after is
+then read with the old separators, so its messages can be misjudged or get no lines.
 
 ## The format
 
@@ -60,6 +61,14 @@ ignored. A segment starts with its tag, and a message has them in this order:
 Nothing marks the end of a loop. A segment goes to the innermost open loop that can take it, so in
 `CON GDS WGT WGT` the first weight is the goods' and the second is the container's. Only the values
 of `MSG`, `END` and `FIN` are checked, and each has 1 to 35 bytes.
+
+A batch may break off without its `FIN`. A header then starts the next one:
+- between messages, whatever follows it
+- inside a message, if it's at the start of a segment and the next thing after it, but for spaces, tabs
+  and line ends, is `MSG` and that header's element separator or terminator. Otherwise it's only a
+  faulty segment, which is read with the old separators.
+
+The batch before is judged as if the input had ended just before the header.
 
 ## Acknowledgments
 
@@ -108,9 +117,9 @@ is 1, and `element` 0 is the tag. `in` says which vessel, container and goods it
   is placed in the vessel, container and goods that the segment belongs to.
 
 **Keeping messages apart**
-- A header starts a batch when it comes outside a message or just after a `FIN`, and nothing else
-  changes the separators. So they stay the same while a message is open, unless it holds a `FIN` and
-  then a header.
+- A header starts a batch when it comes outside a message, or inside one once its `MSG` has followed,
+  and nothing else changes the separators. So they stay the same while a message is open, unless
+  another message begins.
 - A properly closed message, as NOTES.md defines it, leaves nothing behind but the counts and the
   position. The next starts from nothing, with the same separators, and its own segments decide
   whether it's accepted.
@@ -143,7 +152,7 @@ that no count overflows.
   acknowledgment is given the position that was found.
 - **The output:** that each acknowledgment is written, its text, the `skipped` lines and the exit code.
 - **That the fast path takes ordinary segments,** and doesn't leave them all to the slow one.
-- **The built program's memory.** Where there's a /proc, test/memory.py holds its peak to 8 MB, on nine
+- **The built program's memory.** Where there's a /proc, test/memory.py holds its peak to 8 MB, on ten
   inputs of up to 380 MB.
 
 The tests compare all of the output with a separate, plain model's, on generated and damaged batches

@@ -33,10 +33,6 @@ pub fn Batch.new(number: Int) -> Batch {
   Batch { number }
 }
 
-// Inside a message, bytes that look like a header are only a faulty segment. If they changed the
-// separators, they would spoil the messages after that one.
-pub fn Batch.may_end_here(self) -> Bool { @message is none or @trailer is not none }
-
 // Whether its FIN has come, outside any message.
 pub fn Batch.is_closed(self) -> Bool { @message is none and @trailer is not none }
 

@@ -21,7 +21,20 @@ pub type Checker {
   claim if @reading is some(reading) { reading.batch.number == @batch_count }
   claim if @reading?.segment is some(segment) { not segment.is_complete }
 
-type Reading { syntax: Syntax, batch: Batch, segment: Segment? = none }
+type Reading {
+  syntax: Syntax,
+  batch: Batch,
+  segment: Segment? = none,
+  pending: PendingHeader? = none,
+}
+
+// A header inside a message, with only blanks after it so far. It starts a batch if an MSG comes
+// next. There may be too many blanks to keep, so it's read as a fault in the meantime.
+type PendingHeader {
+  start: Size,
+  declared: Syntax,
+  batch: Batch,  // as it was just before the header
+}
 
 spec fn Checker.open_batches(self) -> Int { Int(@reading is not none) }
 
@@ -32,6 +45,8 @@ spec fn Checker.open_messages(self) -> Int {
 spec fn Checker.open_segments(self) -> Int {
   Int(@reading is some(reading) and reading.segment is not none)
 }
+
+spec fn Checker.pending_headers(self) -> Int { Int(@reading?.pending is not none) }
 
 pub fn Checker.new() -> Checker { Checker {} }
 
@@ -65,7 +80,7 @@ pub fn Checker.feed(edit self, bytes: [u8], is_last: Bool, emit: fn(Ack)) -> Siz
 
   var at: Size = 0
   while at < bytes.size {
-    decreases bytes.size - at
+    decreases 2 * (bytes.size - at) + @pending_headers()
     invariant send_message.calls.size + @open_messages()
       == Message.new.calls.size + (old self).open_messages()
     invariant send_batch.calls.size + @open_batches()
@@ -83,20 +98,21 @@ pub fn Checker.feed(edit self, bytes: [u8], is_last: Bool, emit: fn(Ack)) -> Siz
   at
 }
 
-// Reads a blank, a header, a run of segments or part of one, and returns its size. Returns none if
-// it takes more input to tell which comes next.
+// Reads a blank, a header, a run of segments or part of one, and returns its size. Returns 0 if it
+// starts a pending header's batch, and none if it takes more input to tell what comes next.
 fn Checker.advance(edit self, rest: [u8], is_last: Bool, emit: fn(Ack)) -> Size? {
   require rest.size > 0
   claim if result is some(used) {
-    0 < used <= rest.size
+    used <= rest.size and (used > 0 or @pending_headers() < (old self).pending_headers())
   } else {
     not is_last and rest.size < lookahead
   }
 
-  // A header starts a batch wherever one may stand, and nothing else changes the separators.
-  spec header = if (old self).may_take_header() { syntax.read_header(rest) } else { none }
+  // A header starts a batch outside a message, or once an MSG has come after it. The batch before
+  // ends where the header starts, as it was then. Nothing else changes the separators.
+  spec header = (old self).header_to_obey(rest)
   claim if header is some(declared) {
-    result == syntax.header_size
+    result == if (old @reading)?.pending is none { syntax.header_size } else { 0 }
       and @reading == Reading { syntax: declared, batch: Batch(@batch_count) }
       and @batch_count == old @batch_count + 1
   } else {
@@ -104,11 +120,11 @@ fn Checker.advance(edit self, rest: [u8], is_last: Bool, emit: fn(Ack)) -> Size?
       and (@reading is none or @reading?.syntax == (old @reading)?.syntax)
   }
 
-  // So while a message is open, its batch goes on with the same separators, unless a FIN is
-  // followed by a header.
+  // So while a message is open, its batch goes on with the same separators, unless another message
+  // begins.
   claim if old @reading is some(was)
       and was.batch.message is not none
-      and (was.batch.trailer is none or syntax.read_header(rest) is none) {
+      and not rest.starts_with("MSG") {
     @reading is some(now) and now.syntax == was.syntax
   }
 
@@ -117,17 +133,32 @@ fn Checker.advance(edit self, rest: [u8], is_last: Bool, emit: fn(Ack)) -> Size?
     result == end and @is_between_messages(was.syntax)
   }
 
+  if edit @reading is some(reading) and reading.pending is some(pending) {
+    if syntax.is_blank(rest[0]) { return @read_as_fault(rest[..1], emit) }
+    if not is_last and rest.size < segments.head_size { return none }
+    if segments.read_tag(rest, pending.declared) == :opening {
+      @reading = Reading { syntax: reading.syntax, batch: pending.batch }
+      @begin_batch(pending.declared, pending.start, emit)
+      return 0
+    }
+
+    reading.pending = none
+  }
+
   if @reading is some(reading) and reading.segment is not none { return @scan_segment(rest, emit) }
   if syntax.is_blank(rest[0]) { return 1 }
 
-  if @expects_header() {
-    if syntax.read_header(rest) is some(declared) {
-      @begin_batch(declared, emit)
-      return syntax.header_size
+  if syntax.read_header(rest) is some(declared) {
+    if edit @reading is some(reading) and reading.batch.message is not none {
+      reading.pending = PendingHeader { start: @offset, declared, batch: reading.batch }
+      return @read_as_fault(rest[..syntax.header_size], emit)
     }
 
-    if not is_last and syntax.may_become_header(rest) { return none }
+    @begin_batch(declared, @offset, emit)
+    return syntax.header_size
   }
+
+  if not is_last and syntax.may_become_header(rest) { return none }
 
   edit reading = @reading else {
     @report_no_header(emit)
@@ -142,10 +173,22 @@ fn Checker.advance(edit self, rest: [u8], is_last: Bool, emit: fn(Ack)) -> Size?
   @scan_segment(rest, emit)
 }
 
-// Whether no segment has begun, and either no message is open or a FIN has just come.
-spec fn Checker.may_take_header(self) -> Bool {
-  reading = @reading else return true
-  reading.segment is none and (reading.batch.message is none or reading.batch.trailer is not none)
+// The separators of the header that starts a batch at this point, if one does.
+spec fn Checker.header_to_obey(self, rest: [u8]) -> Syntax? {
+  reading = @reading else return syntax.read_header(rest)
+  if reading.pending is some(pending) {
+    if starts_with_tag(rest, "MSG", pending.declared) { pending.declared } else { none }
+  } else if reading.batch.message is none and reading.segment is none {
+    syntax.read_header(rest)
+  } else {
+    none
+  }
+}
+
+spec fn starts_with_tag(bytes: [u8], code: Str, separators: Syntax) -> Bool {
+  bytes.size > 3
+    and bytes[..3] == code.bytes
+    and separators.class_of(bytes[3]) is :element | :terminator
 }
 
 // Whether a batch with these separators is open, and holds nothing but its number and its counts.
@@ -160,18 +203,27 @@ spec fn Checker.is_between_messages(self, separators: Syntax) -> Bool {
 spec fn Reading.closing_end(self, rest: [u8]) -> Int? {
   if @segment is some(segment) {
     if segment.tag == :closing { segment.end_in(rest, @syntax) } else { none }
-  } else if rest.size > 3
-      and rest[..3] == "END".bytes
-      and @syntax.class_of(rest[3]) is :element | :terminator {
+  } else if starts_with_tag(rest, "END", @syntax) {
     segments.end_of(rest, 0, @syntax)
   } else {
     none
   }
 }
 
-fn Checker.expects_header(self) -> Bool {
-  reading = @reading else return true
-  reading.batch.may_end_here()
+// Reads a pending header, or a blank after it, with the old separators, and returns its size. No
+// segment that starts in those bytes has a tag, so they can't end the message.
+fn Checker.read_as_fault(edit self, bytes: [u8], emit: fn(Ack)) -> Size {
+  for at, byte in bytes {
+    edit reading = @reading else panic("a batch is open")
+    if reading.segment is none {
+      if syntax.is_blank(byte) { continue }
+      reading.segment = Segment([], faults.offset_after(@offset, at), reading.syntax)
+    }
+
+    _ = @scan_segment([byte], emit)
+  }
+
+  bytes.size
 }
 
 fn Checker.scan_segment(edit self, rest: [u8], emit: fn(Ack)) -> Size {
@@ -194,8 +246,8 @@ fn Checker.scan_segment(edit self, rest: [u8], emit: fn(Ack)) -> Size {
   used
 }
 
-fn Checker.begin_batch(edit self, declared: Syntax, emit: fn(Ack)) {
-  @end_batch(@offset, emit)
+fn Checker.begin_batch(edit self, declared: Syntax, start: Size, emit: fn(Ack)) {
+  @end_batch(start, emit)
   @batch_count += 1
   @reading = Reading { syntax: declared, batch: Batch(@batch_count) }
   @is_skipping = false

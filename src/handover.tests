@@ -1,6 +1,7 @@
 // How one batch gives way to the next. One sender's fault mustn't cost the next sender an answer.
-import ./helpers { check }
+import ./helpers { check, check_in_pieces }
 import ./maker { Maker }
+import ./model
 
 const usual = "CMF?:+'"
 const good = "MSG+C'DAT'VSL'POL'POD'CON'WGT'END+8+C'"
@@ -77,4 +78,35 @@ test "a batch that breaks off between segments, and one that begins with a messa
 
   // All that it needs of the message is its tag.
   expect_apart(first, concat([start, rest[..4], maker.damaged(rest[4..])]))
+}
+
+// The two headers often share bytes, and may declare blanks. So by the old separators, the second
+// and its blanks may hold a terminator or an escape character anywhere.
+test "a header in a message is judged as the model does, whatever follows it" (seed: u32) {
+  var maker = Maker(seed)
+  first = maker.broken_batch()
+  old_message = maker.message()
+  start = concat([first, maker.header(), maker.blanks()])
+  new_message = maker.message()
+  other_header = concat([maker.header(), maker.message()])
+  for next in [old_message, new_message, other_header, concat(["END", first[6..7], old_message])] {
+    for size in [0, 3, 4, next.size] {
+      input = concat([start, next[..size]])
+      expected = model.expected_lines(input)
+      expect check(input) == expected
+      expect check_in_pieces(input, 2 + seed % 11) == expected
+    }
+  }
+}
+
+test "inside a message, a header isn't seen in the middle of a segment, or with no MSG after it" {
+  expect check("{usual}MSG+B'{each("DAT+20270107x", "CMF!^|~FIN|0~")}{other_batch}")[1..] == [
+    "broken batch=1 accepted=0 refused=1 problem=missing-segment expected=FIN byte=77 element=0 component=1",
+  ]
+}
+
+test "a FIN in a message doesn't end its batch if the header after it has no MSG" {
+  expect check("{usual}MSG+B'FIN+1'{usual}")[1..] == [
+    "broken batch=1 accepted=0 refused=1 problem=missing-segment expected=FIN byte=26 element=0 component=1",
+  ]
 }

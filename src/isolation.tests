@@ -147,8 +147,8 @@ test "an END that ends in an escaped escape character is properly closed" {
   expect verdicts("{usual}{good.replace("8+A'", "8+A??'")}{good}")[1..] == [accepted]
 }
 
-test "with any segment between them, a FIN and a header are only faults" {
-  between = each("'", "NTE'", "XYZ'", "MSG+C'")
+test "with or without a segment between them, a FIN and a header are only faults" {
+  between = each("", "'", "NTE'", "XYZ'", "MSG+C'")
   expect verdicts("{usual}MSG+B'FIN+1'{between}CMF+:?'END+4+B'{good}").last() == accepted
 }
 

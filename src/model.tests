@@ -219,7 +219,11 @@ fn batch_lines(input: [u8], edit at: Int, number: Int) -> List<Text> {
   var lines = List<Text>(), open = List<Segment>(), trailer: Segment? = none
   at = after_blanks(input, at + 7)
   while at < input.size {
-    if (open.is_empty() or trailer is not none) and is_header(input[at..]) { break }
+    if is_header(input[at..]) {
+      next = read_segment(input, after_blanks(input, at + 7), input[at + 3..at + 7])
+      if open.is_empty() or next.tag == "MSG" { break }
+    }
+
     segment = read_segment(input, at, declared)
     at = after_blanks(input, segment.end)
     trailer = if segment.tag == "FIN" { segment } else { none }

@@ -71,6 +71,18 @@ check(
 )
 
 check(
+    "100 MB of blanks between a header in a message and its MSG",
+    [[HEADER, b"MSG+B'CMF!^+~"], repeated(b" \t\r\n", 25_000_000), [SMALL_MESSAGE.replace(b"'", b"~"), b"FIN+1~"]],
+    [
+        "refused message=1.1 ref=B problem=missing-segment expected=END byte=13 segment=2 element=0 component=1",
+        "broken batch=1 accepted=0 refused=1 problem=missing-segment expected=FIN byte=13 element=0 component=1",
+        "accepted message=2.1 ref=A vessels=1 containers=1 goods=0",
+        "closed batch=2 accepted=1 refused=0",
+    ],
+    exit_code=1,
+)
+
+check(
     "100 MB with no header",
     [repeated(b"CMF?:", 20_000_000)],
     ["skipped problem=no-header byte=0"],
