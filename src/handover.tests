@@ -54,6 +54,22 @@ test "a header in a message only starts a batch if the MSG after it has its sepa
   ]
 }
 
+test "a FIN that has lost its terminator doesn't hide the next batch" {
+  expect check("{usual}{good}FIN+1\n{other_batch}") == [
+    "accepted message=1.1 ref=C vessels=1 containers=1 goods=0",
+    "broken batch=1 accepted=1 refused=0 problem=cut-short byte=51 element=1 component=1",
+    "accepted message=2.1 ref=C vessels=1 containers=1 goods=0",
+    "closed batch=2 accepted=1 refused=0",
+  ]
+}
+
+test "a header in a FIN starts a batch even after an escape character, and with no MSG" {
+  expect check("{usual}FIN+0?{usual}FIN+0'") == [
+    "broken batch=1 accepted=0 refused=0 problem=cut-short byte=13 element=1 component=1",
+    "closed batch=2 accepted=0 refused=0",
+  ]
+}
+
 fn without_numbers(lines: [Text]) -> List<Text> {
   lines.map(line => {
     line.words().filter(word => word.cut('=').0 is not "message" | "batch").join(" ")

@@ -161,12 +161,3 @@ test "a header after a stray END is between messages, so it starts a batch" {
   expect verdicts("{usual}MSG+B'END'CMF\\^|~'END+4+B'{good}")[1..]
     == ["refused problem=cut-short byte=71 segment=1 element=0 component=1"]
 }
-
-// The rest show the price of the rule, which NOTES.md puts to the owner.
-
-test "a FIN with no terminator takes in the next header, so that batch is skipped" {
-  expect check("{usual}FIN+0\n{usual}{good}FIN+1'") == [
-    "broken batch=1 accepted=0 refused=0 problem=forbidden-byte byte=12 element=1 component=1",
-    "skipped problem=no-header byte=20",
-  ]
-}
