@@ -96,6 +96,15 @@ test "a batch that breaks off between segments, and one that begins with a messa
   expect_apart(first, concat([start, rest[..4], maker.damaged(rest[4..])]))
 }
 
+test "a batch that breaks off anywhere in its FIN, and any batch after it, stay apart" (seed: u32) {
+  var maker = Maker(seed)
+  first = maker.unterminated_batch()
+  second = maker.batches()
+  expect_apart(first, second)
+  expect_apart(first, second[..7])
+  expect_apart(first, concat([second[..7], maker.damaged(second[7..])]))
+}
+
 // The two headers often share bytes, and may declare blanks. So by the old separators, the second
 // and its blanks may hold a terminator or an escape character anywhere.
 test "a header in a message is judged as the model does, whatever follows it" (seed: u32) {

@@ -37,6 +37,23 @@ pub fn Maker.broken_batch(edit self) -> List<u8> {
   concat([out, @blanks()])
 }
 
+// A batch that stops inside its FIN, which may hold anything but a header or its terminator.
+pub fn Maker.unterminated_batch(edit self) -> List<u8> {
+  var out = @header()
+  for _ in 0..@rng.below(2) { out.extend(@message()) }
+  out.extend(concat(["FIN", @declared[2..3]]))
+  for _ in 0..@rng.below(4) {
+    out.extend(match @rng.below(4) {
+      0 => @element()
+      1 => @blanks().filter(byte => not @declared.has(byte))
+      2 => concat(["CMF", @declared[..3], "1"])
+      else => [@declared[2]]
+    })
+  }
+
+  concat([out, "CMF".bytes[..@rng.below(4)], @declared[..@rng.below(2)]])
+}
+
 pub fn Maker.blanks(edit self) -> List<u8> {
   List.filled_by(@rng.below(if @rng.below(4) == 0 { 80 } else { 3 }), _ => @pick(" \t\r\n"))
 }
