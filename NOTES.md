@@ -12,8 +12,6 @@
   - It follows a message that holds a stray `END` and, after that, a `FIN` or a header. The message
     stopped at the first `END`, so those may be between messages, where they end the batch. The other
     choice is that only a right `END` closes a message, but then a wrong count could hide the next batch.
-- **Should a faulty `FIN` be searched for a header?** One that has lost its terminator takes in the next
-  batch's header, so that batch's messages get no lines. The first batch is `broken`.
 - **What is the format?** SPEC.md calls it invented and doesn't define it. The one here is modeled
   on EDIFACT. Its header, tags and table of segments are our own choices.
 - **One fault for each message, or all of them?** An acknowledgment gives the first. After a fault,
@@ -47,6 +45,8 @@ A batch here is one whose header was taken as a header. README.md says where one
 - An `MSG` or a `FIN` inside a message refuses that message for its missing `END`. The `MSG` opens a
   new one. The `FIN` ends the batch only if the end of the input, or a header that starts a batch,
   comes next.
+- The letters `FIN` with no separator after them aren't a `FIN`, so a header that comes straight after
+  them is in the middle of a faulty segment, and isn't seen.
 - Segments outside any message count as a message that lacks its `MSG`. So do those after a stray
   `END`, which makes two refusals of one message. A header or a `FIN` that follows them is inside
   that message.

@@ -63,7 +63,7 @@ Nothing marks the end of a loop. A segment goes to the innermost open loop that 
 of `MSG`, `END` and `FIN` are checked, and each has 1 to 35 bytes.
 
 A batch may break off without its `FIN`. A header then starts the next one:
-- between messages, whatever follows it
+- between messages, or anywhere within a `FIN` that's outside any message, whatever follows it
 - inside a message, if it's at the start of a segment and the next thing after it, but for spaces, tabs
   and line ends, is `MSG` and that header's element separator or terminator. Otherwise it's only a
   faulty segment, which is read with the old separators.
@@ -152,7 +152,7 @@ that no count overflows.
   acknowledgment is given the position that was found.
 - **The output:** that each acknowledgment is written, its text, the `skipped` lines and the exit code.
 - **That the fast path takes ordinary segments,** and doesn't leave them all to the slow one.
-- **The built program's memory.** Where there's a /proc, test/memory.py holds its peak to 8 MB, on ten
+- **The built program's memory.** Where there's a /proc, test/memory.py holds its peak to 8 MB, on eleven
   inputs of up to 380 MB.
 
 The tests compare all of the output with a separate, plain model's, on generated and damaged batches

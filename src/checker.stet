@@ -108,8 +108,8 @@ fn Checker.advance(edit self, rest: [u8], is_last: Bool, emit: fn(Ack)) -> Size?
     not is_last and rest.size < lookahead
   }
 
-  // A header starts a batch outside a message, or once an MSG has come after it. The batch before
-  // ends where the header starts, as it was then. Nothing else changes the separators.
+  // A header starts a batch between messages, in a FIN there, or once an MSG has come after it.
+  // Nothing else changes the separators.
   spec header = (old self).header_to_obey(rest)
   claim if header is some(declared) {
     result == if (old @reading)?.pending is none { syntax.header_size } else { 0 }
@@ -145,8 +145,11 @@ fn Checker.advance(edit self, rest: [u8], is_last: Bool, emit: fn(Ack)) -> Size?
     reading.pending = none
   }
 
-  if @reading is some(reading) and reading.segment is not none { return @scan_segment(rest, emit) }
-  if syntax.is_blank(rest[0]) { return 1 }
+  if @reading is some(reading) and reading.segment is not none {
+    if not reading.is_in_final_segment() { return @scan_segment(rest, emit) }
+  } else if syntax.is_blank(rest[0]) {
+    return 1
+  }
 
   if syntax.read_header(rest) is some(declared) {
     if edit @reading is some(reading) and reading.batch.message is not none {
@@ -165,12 +168,20 @@ fn Checker.advance(edit self, rest: [u8], is_last: Bool, emit: fn(Ack)) -> Size?
     return 1
   }
 
-  run_size = reading.batch.add_run(rest, @offset, reading.syntax)
-  if run_size > 0 { return run_size }
+  if reading.segment is none {
+    run_size = reading.batch.add_run(rest, @offset, reading.syntax)
+    if run_size > 0 { return run_size }
 
-  if not is_last and rest.size < segments.head_size { return none }
-  reading.segment = Segment(rest, @offset, reading.syntax)
+    if not is_last and rest.size < segments.head_size { return none }
+    reading.segment = Segment(rest, @offset, reading.syntax)
+  }
+
   @scan_segment(rest, emit)
+}
+
+// Whether a FIN that's outside any message is being read. A header may begin anywhere in one.
+fn Reading.is_in_final_segment(self) -> Bool {
+  @batch.message is none and @segment?.tag == :batch_end
 }
 
 // The separators of the header that starts a batch at this point, if one does.
@@ -178,7 +189,8 @@ spec fn Checker.header_to_obey(self, rest: [u8]) -> Syntax? {
   reading = @reading else return syntax.read_header(rest)
   if reading.pending is some(pending) {
     if starts_with_tag(rest, "MSG", pending.declared) { pending.declared } else { none }
-  } else if reading.batch.message is none and reading.segment is none {
+  } else if reading.batch.message is none
+      and (reading.segment is none or reading.segment?.tag == :batch_end) {
     syntax.read_header(rest)
   } else {
     none
@@ -234,8 +246,9 @@ fn Checker.scan_segment(edit self, rest: [u8], emit: fn(Ack)) -> Size {
   }
 
   edit reading = @reading else panic("a batch is open")
+  limit = if reading.is_in_final_segment() { syntax.next_possible_header(rest) } else { rest.size }
   edit segment = reading.segment else panic("a segment has begun")
-  used = segment.scan(rest, reading.syntax)
+  used = segment.scan(rest[..limit], reading.syntax)
   if segment.is_complete {
     end = segment.next.byte
     reading.batch.add(segment, emit)

@@ -70,6 +70,22 @@ test "a header in a FIN starts a batch even after an escape character, and with 
   ]
 }
 
+test "a FIN that only holds the start of a header ends at its terminator" {
+  expect check("{usual}FIN+{each("C", "CMF", "CMF1", "CMF??")}'\n{usual}FIN+0'") == [
+    "broken batch=1 accepted=0 refused=0 problem=wrong-count expected=0 byte=11 element=1 component=1",
+    "closed batch=2 accepted=0 refused=0",
+  ]
+}
+
+test "a header isn't seen in a FIN that's inside a message, or that has lost its separator" {
+  (start, fault) = each(
+    ("MSG+B'FIN+1", "cut-short byte=69 element=1"),
+    ("FIN", "missing-segment expected=FIN byte=61 element=0"),
+  )
+  expect check("{usual}{start}{other_batch}")[1..]
+    == ["broken batch=1 accepted=0 refused=1 problem={fault} component=1"]
+}
+
 fn without_numbers(lines: [Text]) -> List<Text> {
   lines.map(line => {
     line.words().filter(word => word.cut('=').0 is not "message" | "batch").join(" ")

@@ -224,7 +224,15 @@ fn batch_lines(input: [u8], edit at: Int, number: Int) -> List<Text> {
       if open.is_empty() or next.tag == "MSG" { break }
     }
 
-    segment = read_segment(input, at, declared)
+    var segment = read_segment(input, at, declared)
+    if segment.tag == "FIN" and open.is_empty() {
+      for start in at..segment.end {
+        if not is_header(input[start..]) { continue }
+        segment = read_segment(input[..start], at, declared)
+        break
+      }
+    }
+
     at = after_blanks(input, segment.end)
     trailer = if segment.tag == "FIN" { segment } else { none }
     if segment.tag == "FIN" and open.is_empty() { break }

@@ -107,6 +107,13 @@ pub fn may_become_header(bytes: [u8]) -> Bool {
   bytes.size < header_size and magic.starts_with(bytes.first_items(magic.size))
 }
 
+// The first place after the first byte where a header might begin, or else the end of `bytes`.
+pub fn next_possible_header(bytes: [u8]) -> Size {
+  require bytes.size > 0
+
+  1 + bytes[1..].find_or_end(magic[0])
+}
+
 // Whether a byte is layout, which is ignored between segments.
 pub fn is_blank(byte: u8) -> Bool { byte is ' ' | '\t' | '\r' | '\n' }
 

@@ -83,6 +83,16 @@ check(
 )
 
 check(
+    "a header after 100 MB of a FIN",
+    [[HEADER, b"FIN+"], repeated(b"CMF??", 20_000_000), [HEADER, b"FIN+0'"]],
+    [
+        "broken batch=1 accepted=0 refused=0 problem=cut-short byte=100000011 element=1 component=1",
+        "closed batch=2 accepted=0 refused=0",
+    ],
+    exit_code=1,
+)
+
+check(
     "100 MB with no header",
     [repeated(b"CMF?:", 20_000_000)],
     ["skipped problem=no-header byte=0"],

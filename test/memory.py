@@ -67,6 +67,7 @@ check("batches", b"", HEADER, 10, 10_000_000)
 check("one long message", HEADER + OPENING, b"CON'GDS'WGT'WGT'", 10, 2)
 check("one long segment", HEADER + OPENING + b"CON", b"+a:?'", 10, 2)
 check("one long reference", HEADER + b"MSG+", b"AAAAA", 10, 2)
+check("one long FIN", HEADER + b"FIN+", b"CMF??", 10, 1)
 check("blanks", HEADER + OPENING, b" \t\r\n", 10, 2)
 check("blanks after a header in a message", HEADER + OPENING + b"CMF!^|~", b" \t\r\n", 10, 2)
 check("no header", b"", b"CMF?:", 10, 1)
