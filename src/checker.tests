@@ -93,6 +93,13 @@ test "a segment that's cut short is in its own loop, and not in the one before i
     == "refused message=1.1 ref=A problem=cut-short byte=43 segment=8 element=1 component=1{place}"
 }
 
+test "a segment that's cut short outside a message lacks its MSG" {
+  expect check("{header}REF+45") == [
+    "refused message=1.1 {lacks("MSG", 7, 1)}",
+    "broken batch=1 accepted=0 refused=1 {lacks("FIN", 13, none)}",
+  ]
+}
+
 // This doesn't rely on the model. The tag may be one that can't come next.
 test "a segment that's cut short is placed as it would be with a forbidden byte there" (seed: u32) {
   var maker = Maker(seed)
