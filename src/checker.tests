@@ -110,6 +110,18 @@ test "a segment that's cut short is placed as it would be with a forbidden byte 
   expect check(input)[0] == whole.replace("forbidden-byte", "cut-short")
 }
 
+// Nor does this. A segment's place comes before either fault, wherever in a batch it stands.
+test "cutting a segment short hides no fault in its place, inside a message or outside one" {
+  segments = "{good}{good}".split('\'').map(segment => "{segment}'")
+  before = segments[each(0..2)..].first_items(each(0..=9)).join("")
+  for tag in model.codes.words() {
+    input = "{header}{before}{tag}+1"
+    cut = check(input).filter(line => line.contains(" message="))
+    whole = check("{input}\0'").filter(line => line.contains(" message="))
+    expect cut == whole.map(line => line.replace("forbidden-byte", "cut-short"))
+  }
+}
+
 test "input with no header is skipped as far as the next one" {
   expect check("") == ["skipped problem=no-header byte=0"]
   expect check("CMF?:++{good}{header}FIN+0' {good}") == [

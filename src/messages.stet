@@ -63,6 +63,11 @@ pub fn Message.new(first: Segment) -> Message {
   claim result.is_up_to_date() and result.tags == [tag_if_flawless(first)]
   claim result.reference == if tag_if_flawless(first) == :opening { first.values[0] } else { none }
 
+  // Any other tag is out of place here, which comes before whatever else is wrong with its segment.
+  claim if first.tag is some(tag) and tag != :opening {
+    result.finding?.fault == first.fault_at_start(:missing_segment(:opening))
+  }
+
   var message = Message { walk: Walk(), tags: proof_only([tag_if_flawless(first)]) }
   if first.is_complete and first.tag != :opening {
     message.refuse(first.fault_at_start(:missing_segment(:opening)))
