@@ -69,7 +69,7 @@ pub fn Message.new(first: Segment) -> Message {
   }
 
   var message = Message { walk: Walk(), tags: proof_only([tag_if_flawless(first)]) }
-  if first.is_complete and first.tag != :opening {
+  if first.tag != :opening and (first.tag is not none or first.is_complete) {
     message.refuse(first.fault_at_start(:missing_segment(:opening)))
   } else if first.flaw() is some(fault) {
     message.refuse(fault)

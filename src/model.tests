@@ -157,7 +157,7 @@ fn Descent.take_loop(edit self, parts: [Part], outer: [Part], path: [Text]) fail
 fn judge(segments: [Segment], end: Int) -> Text {
   var descent = Descent { segments, at: 0, end }
   first = segments[0]
-  if first.tag != "MSG" and not first.is_cut {
+  if first.tag != "MSG" and not (first.tag == "" and first.is_cut) {
     fail descent.refusal(Flaw { problem: "missing-segment expected=MSG", byte: first.start() }, [])
   }
 
