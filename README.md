@@ -88,7 +88,7 @@ is 1, and `element` 0 is the tag. `in` says which vessel, container and goods it
 | `missing-value`, `extra-value`, `long-value` | `MSG`, `END` or `FIN` has too few values, too many, or one over 35 bytes. |
 | `bad-escape` | An escape character comes before a byte that the header didn't declare. |
 | `forbidden-byte` | A segment has a control character that the header didn't declare. |
-| `cut-short` | The input ends inside a segment. |
+| `cut-short` | The input ends inside a segment, or a header interrupts a `FIN`. |
 | `no-header` | A header had to come here. |
 
 ## What's proved
@@ -115,11 +115,16 @@ is 1, and `element` 0 is the tag. `in` says which vessel, container and goods it
   and `GDS` segments.
 - A fault in a segment after the `MSG` has that segment's number. If its tag may come next, the fault
   is placed in the vessel, container and goods that the segment belongs to.
+- A message that starts with any known tag but `MSG` is refused for its missing `MSG`, at its first
+  byte, even if that segment is cut short.
 
 **Keeping messages apart**
-- A header starts a batch when it comes outside a message, or inside one once its `MSG` has followed,
-  and nothing else changes the separators. So they stay the same while a message is open, unless
-  another message begins.
+- A header starts a batch between messages, or in a `FIN` there, which is scanned only as far as the
+  next byte that could begin one. At the start of a segment in a message, it starts one exactly when
+  its `MSG` follows, after any blanks. The batch before ends where the header starts, with nothing
+  from the header or the blanks in it.
+- Nothing else changes the separators. So they stay the same while a message is open, even if it
+  holds a `FIN` and a header, unless another message begins.
 - A properly closed message, as NOTES.md defines it, leaves nothing behind but the counts and the
   position. The next starts from nothing, with the same separators, and its own segments decide
   whether it's accepted.
@@ -143,13 +148,15 @@ that no count overflows.
 
 - **The whole, from bytes to lines.** Each proof above is about one layer. No claim joins them into one
   about a whole input, so it's only tested that each layer is given the right bytes, separators and
-  offset, and that it makes no difference in what pieces the input arrives.
+  offset, and that it makes no difference in what pieces the input arrives. So it's also only tested
+  that a batch gets the same verdicts after one that broke off as it gets alone, and that a header which
+  starts no batch is read as any other faulty segment is.
 - **Faults in a segment's bytes.** That a forbidden byte or a bad escape is found, and that nothing
   else counts as one, is proved only for a segment that comes in one piece and isn't an `MSG`, `END`
   or `FIN`. The rest is tested, and so are missing, extra and long values.
-- **What a refusal says:** which fault it names, and its byte, element and component. So is the rest of
-  its position, where the tag can't come next or the `MSG` or `END` is missing, and that the
-  acknowledgment is given the position that was found.
+- **What a refusal says:** which fault it names, and its byte, element and component, but for a missing
+  `MSG` before a known tag. So is the rest of its position, where the tag can't come next or the `MSG`
+  or `END` is missing, and that the acknowledgment is given the position that was found.
 - **The output:** that each acknowledgment is written, its text, the `skipped` lines and the exit code.
 - **That the fast path takes ordinary segments,** and doesn't leave them all to the slow one.
 - **The built program's memory.** Where there's a /proc, test/memory.py holds its peak to 8 MB, on eleven
@@ -159,5 +166,7 @@ The tests compare all of the output with a separate, plain model's, on generated
 that arrive whole and in pieces. src/isolation.tests uses no model. It puts generated damage, and any
 three of a list of stray envelope parts, in a message, and expects all that follows a properly closed
 one to be judged as if it weren't there. It tries every change of one byte in a small message, and has
-each case that NOTES.md says the rules leave out.
+each case that NOTES.md says the rules leave out. src/handover.tests breaks a generated batch off
+between two segments or inside its `FIN`, and expects it and the next to get the lines that they get
+alone.
 test/large.py checks all of the built program's output, on inputs of up to 340 MB.

@@ -21,6 +21,15 @@ pub type Checker {
   claim if @reading is some(reading) { reading.batch.number == @batch_count }
   claim if @reading?.segment is some(segment) { not segment.is_complete }
 
+  // Going back to before a pending header takes back no acknowledgment, and loses no message.
+  claim if @reading is some(reading) and reading.pending is some(pending) {
+    reading.segment?.tag is none
+      and reading.batch.message is not none
+      and pending.batch.message is not none
+      and pending.batch.number == reading.batch.number
+      and pending.batch.answered() == reading.batch.answered()
+  }
+
 type Reading {
   syntax: Syntax,
   batch: Batch,
@@ -44,6 +53,13 @@ spec fn Checker.open_messages(self) -> Int {
 
 spec fn Checker.open_segments(self) -> Int {
   Int(@reading is some(reading) and reading.segment is not none)
+}
+
+// Whether each segment since `was` has been passed on once, is still open, or has turned out to be
+// part of the next batch's header.
+spec fn Checker.has_passed_on_segments(self, was: Checker) -> Bool {
+  Batch.add.calls.size + @open_segments() + Reading.drop_segment.calls.size
+    == Segment.new.calls.size + was.open_segments()
 }
 
 spec fn Checker.pending_headers(self) -> Int { Int(@reading?.pending is not none) }
@@ -75,8 +91,7 @@ pub fn Checker.feed(edit self, bytes: [u8], is_last: Bool, emit: fn(Ack)) -> Siz
 
   // Batches are numbered as they begin, and each of their segments is passed on once.
   claim @batch_count == old @batch_count + Batch.new.calls.size
-  claim Batch.add.calls.size + @open_segments()
-    == Segment.new.calls.size + (old self).open_segments()
+  claim @has_passed_on_segments(old self)
 
   var at: Size = 0
   while at < bytes.size {
@@ -86,8 +101,7 @@ pub fn Checker.feed(edit self, bytes: [u8], is_last: Bool, emit: fn(Ack)) -> Siz
     invariant send_batch.calls.size + @open_batches()
       == Batch.new.calls.size + (old self).open_batches()
     invariant @batch_count == old @batch_count + Batch.new.calls.size
-    invariant Batch.add.calls.size + @open_segments()
-      == Segment.new.calls.size + (old self).open_segments()
+    invariant @has_passed_on_segments(old self)
 
     used = @advance(bytes[at..], is_last, emit) else break
     at += used
@@ -108,6 +122,8 @@ fn Checker.advance(edit self, rest: [u8], is_last: Bool, emit: fn(Ack)) -> Size?
     not is_last and rest.size < lookahead
   }
 
+  claim @has_passed_on_segments(old self)
+
   // A header starts a batch between messages, in a FIN there, or once an MSG has come after it.
   // Nothing else changes the separators.
   spec header = (old self).header_to_obey(rest)
@@ -120,7 +136,24 @@ fn Checker.advance(edit self, rest: [u8], is_last: Bool, emit: fn(Ack)) -> Size?
       and (@reading is none or @reading?.syntax == (old @reading)?.syntax)
   }
 
-  // So while a message is open, its batch goes on with the same separators, unless another message
+  // Inside a message, a header at the start of a segment is pending for as long as blanks follow
+  // it.
+  claim if result is some(used) {
+    @reading?.pending == (old self).pending_after(rest)
+      and (@reading?.pending is none
+        or used == if syntax.is_blank(rest[0]) { 1 } else { syntax.header_size })
+  }
+
+  // The batch before a header ends where the header starts, as it was then.
+  claim before Batch.finish(batch, end, _) {
+    if (old @reading)?.pending is some(pending) {
+      end == pending.start and batch == pending.batch
+    } else {
+      header is none or end == old @offset
+    }
+  }
+
+  // While a message is open, its batch goes on with the same separators, unless another message
   // begins.
   claim if old @reading is some(was)
       and was.batch.message is not none
@@ -136,13 +169,14 @@ fn Checker.advance(edit self, rest: [u8], is_last: Bool, emit: fn(Ack)) -> Size?
   if edit @reading is some(reading) and reading.pending is some(pending) {
     if syntax.is_blank(rest[0]) { return @read_as_fault(rest[..1], emit) }
     if not is_last and rest.size < segments.head_size { return none }
+
+    reading.pending = none
     if segments.read_tag(rest, pending.declared) == :opening {
-      @reading = Reading { syntax: reading.syntax, batch: pending.batch }
+      if reading.segment is not none { reading.drop_segment() }
+      reading.batch = pending.batch
       @begin_batch(pending.declared, pending.start, emit)
       return 0
     }
-
-    reading.pending = none
   }
 
   if @reading is some(reading) and reading.segment is not none {
@@ -179,6 +213,9 @@ fn Checker.advance(edit self, rest: [u8], is_last: Bool, emit: fn(Ack)) -> Size?
   @scan_segment(rest, emit)
 }
 
+// Forgets a segment whose bytes have turned out to be a header's. A claim counts these calls.
+fn Reading.drop_segment(edit self) { @segment = none }
+
 // Whether a FIN that's outside any message is being read. A header may begin anywhere in one.
 fn Reading.is_in_final_segment(self) -> Bool {
   @batch.message is none and @segment?.tag == :batch_end
@@ -195,6 +232,13 @@ spec fn Checker.header_to_obey(self, rest: [u8]) -> Syntax? {
   } else {
     none
   }
+}
+
+spec fn Checker.pending_after(self, rest: [u8]) -> PendingHeader? {
+  reading = try @reading
+  if syntax.is_blank(try rest.first()) { return reading.pending }
+  if reading.batch.message is none or reading.segment is not none { return none }
+  PendingHeader { start: @offset, declared: try syntax.read_header(rest), batch: reading.batch }
 }
 
 spec fn starts_with_tag(bytes: [u8], code: Str, separators: Syntax) -> Bool {
@@ -225,7 +269,16 @@ spec fn Reading.closing_end(self, rest: [u8]) -> Int? {
 // Reads a pending header, or a blank after it, with the old separators, and returns its size. No
 // segment that starts in those bytes has a tag, so they can't end the message.
 fn Checker.read_as_fault(edit self, bytes: [u8], emit: fn(Ack)) -> Size {
+  proved require @reading?.pending is not none
+  claim send_message.calls.size == 0 and Message.new.calls.size == 0
+  claim Batch.finish never called
+  claim @has_passed_on_segments(old self)
+
   for at, byte in bytes {
+    invariant @reading?.pending is not none
+    invariant send_message.calls.size == 0 and Message.new.calls.size == 0
+    invariant @has_passed_on_segments(old self)
+
     edit reading = @reading else panic("a batch is open")
     if reading.segment is none {
       if syntax.is_blank(byte) { continue }
@@ -243,6 +296,13 @@ fn Checker.scan_segment(edit self, rest: [u8], emit: fn(Ack)) -> Size {
   claim 0 < result <= rest.size
   claim if old @reading is some(was) and was.closing_end(rest) is some(end) {
     result == end and @is_between_messages(was.syntax)
+  }
+
+  // In a FIN outside any message, it passes over no byte that could begin a header.
+  claim if old @reading is some(was)
+      and was.batch.message is none
+      and was.segment?.tag == :batch_end {
+    every at in 1..result { rest[at] != 'C' }
   }
 
   edit reading = @reading else panic("a batch is open")
