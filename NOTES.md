@@ -1,24 +1,9 @@
 # Notes
 
 ## Open questions
-- **When is a message "properly closed"?** Read it with its batch's separators. It's properly closed
-  if it comes to a segment whose tag is `END`, right or wrong in every other way, before its batch
-  ends. It stops at that segment's first terminator that isn't escaped, and the next message is what
-  comes after that. So rule 3 doesn't help a sound message in these two cases:
-  - It follows `END+8+A?'`. That terminator is escaped, so by rule 5 it's data, and the `END` runs on
-    to the next one, taking in the sound message's `MSG`. That message is refused, and those after it
-    aren't affected. The other choice is to let an escaped terminator end an `END`, so that a reference
-    couldn't hold one.
-  - It follows a message that holds a stray `END` and, after that, a `FIN` or a header. The message
-    stopped at the first `END`, so those may be between messages, where they end the batch. The other
-    choice is that only a right `END` closes a message, but then a wrong count could hide the next batch.
-- **What is the format?** SPEC.md calls it invented and doesn't define it. The one here is modeled
-  on EDIFACT. Its header, tags and table of segments are our own choices.
-- **One fault for each message, or all of them?** An acknowledgment gives the first. After a fault,
-  there's no telling which loop the sender meant a segment for, so later ones would be guesses.
-- **May a reference be of any length?** Not in constant memory, since it has to be kept until the
-  message closes. A value in an `MSG`, `END` or `FIN` segment has at most 35 bytes. Nothing else has
-  a limit.
+- **Is a `FIN` that has lost its count and separator too still a `FIN`?** Today it isn't, since a tag
+  needs a separator after it. So in `FINCMF?:+'` the header is in the middle of a faulty segment, and
+  isn't seen. The other choice is to search any segment between messages for a header.
 
 ## Rules that must always hold
 A batch here is one whose header was taken as a header. README.md says where one isn't.
@@ -36,6 +21,11 @@ A batch here is one whose header was taken as a header. README.md says where one
    segments as it gets alone.
 
 ## Other rules that a user would notice
+- A message is properly closed if its `END` comes before another message begins. It stops at its first
+  `END`, right or wrong, at the first terminator there that isn't escaped. So `END+8+A?'` takes in the
+  next message's `MSG`, and that message is refused. And after a stray `END`, a `FIN` or a header may be
+  between messages, where it ends the batch.
+- A refusal gives only the message's first fault.
 - If one segment has several faults, the one that's reported is the first of these: its tag, its place
   in the table, being cut short, its bytes, its count, its reference. But one that's cut short and has
   no known tag is `cut-short`, since the tag may be what was cut.
@@ -45,8 +35,6 @@ A batch here is one whose header was taken as a header. README.md says where one
 - An `MSG` or a `FIN` inside a message refuses that message for its missing `END`. The `MSG` opens a
   new one. The `FIN` ends the batch only if the end of the input, or a header that starts a batch,
   comes next.
-- The letters `FIN` with no separator after them aren't a `FIN`, so a header that comes straight after
-  them is in the middle of a faulty segment, and isn't seen.
 - Segments outside any message count as a message that lacks its `MSG`. So do those after a stray
   `END`, which makes two refusals of one message. A header or a `FIN` that follows them is inside
   that message.
