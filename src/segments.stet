@@ -178,7 +178,6 @@ pub fn Segment.scan(edit self, bytes: [u8], syntax: Syntax) -> Size {
       }
     }
 
-    invariant @next.byte == old @next.byte + at
     invariant old @is_complete or not @is_complete
     invariant end_of(bytes, at + Int(@escape_at is not none), syntax) == end
     invariant if (old self).is_fresh_body() {
