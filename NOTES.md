@@ -36,8 +36,8 @@ A batch here is one whose header was taken as a header. README.md says where one
   new one. The `FIN` ends the batch only if the end of the input, or a header that starts a batch,
   comes next.
 - Segments outside any message count as a message that lacks its `MSG`. So do those after a stray
-  `END`, which makes two refusals of one message. A header or a `FIN` that follows them is inside
-  that message.
+  `END`, which makes two refusals of one message. A header or a `FIN` that follows them, before any
+  `END`, is inside that message.
 - A broken batch doesn't take back the acceptance of its messages, which has already been written.
 - A batch may have no messages, but an input with no batch is a fault. A byte-order mark is reported
   as input with no header, and the batch after it is read as usual.

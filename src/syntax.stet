@@ -115,7 +115,11 @@ pub fn next_possible_header(bytes: [u8]) -> Size {
 }
 
 // Whether a byte is layout, which is ignored between segments.
-pub fn is_blank(byte: u8) -> Bool { byte is ' ' | '\t' | '\r' | '\n' }
+pub fn is_blank(byte: u8) -> Bool {
+  claim result == (byte == 32 or byte == 9 or byte == 13 or byte == 10)
+
+  byte is ' ' | '\t' | '\r' | '\n'
+}
 
 // Letters, digits and spaces are needed for tags and data, and bytes above 127 for UTF-8.
 fn can_declare(byte: u8) -> Bool {
