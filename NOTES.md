@@ -1,9 +1,7 @@
 # Notes
 
 ## Open questions
-- **Is a `FIN` that has lost its count and separator too still a `FIN`?** Today it isn't, since a tag
-  needs a separator after it. So in `FINCMF?:+'` the header is in the middle of a faulty segment, and
-  isn't seen. The other choice is to search any segment between messages for a header.
+None.
 
 ## Rules that must always hold
 A batch here is one whose header was taken as a header. README.md says where one isn't.
@@ -19,6 +17,10 @@ A batch here is one whose header was taken as a header. README.md says where one
    the input arrives.
 7. A batch that begins with a message gets the same verdicts after one that broke off between two
    segments as it gets alone.
+8. With `--values`, a message is accepted exactly when it would be without it and its own values meet
+   the rules in README.md. So no accepted container weighs less than its goods.
+9. `--values` never changes where a message or a batch begins or ends, and the rules above hold with it
+   too. Without it, no value outside `MSG`, `END` and `FIN` affects any answer.
 
 ## Other rules that a user would notice
 - A message is properly closed if its `END` comes before another message begins. It stops at its first
@@ -27,11 +29,13 @@ A batch here is one whose header was taken as a header. README.md says where one
   between messages, where it ends the batch.
 - A refusal gives only the message's first fault.
 - If one segment has several faults, the one that's reported is the first of these: its tag, its place
-  in the table, being cut short, its bytes, its count, its reference. But one that's cut short and has
-  no known tag is `cut-short`, since the tag may be what was cut.
+  in the table, being cut short, its bytes, its count, its reference, and with `--values` its value.
+  But one that's cut short and has no known tag is `cut-short`, since the tag may be what was cut.
 - A fault's `in` is the loop that takes its segment. If no loop does, it's the one that lacks a required
   segment, and otherwise the innermost that's open. A message that never gets its `END` is in the loop
   where it broke off.
+- `con=` goes by `in`. So a `CON` that comes before the last container has its weight gives the last
+  container's number, and not its own.
 - An `MSG` or a `FIN` inside a message refuses that message for its missing `END`. The `MSG` opens a
   new one. The `FIN` ends the batch only if the end of the input, or a header that starts a batch,
   comes next.

@@ -18,8 +18,9 @@ It exits with 0 if there's no fault, 1 if there's any, 2 for a wrong option or i
 read, and 3 if output was lost. On a 2.1 GHz core it checks 400 to 650 MB of ordinary manifests a
 second. It took under 1 MB of memory for 20 GB of them, and under 3 MB for nothing but faults.
 
-Several transfers can go through one run, with one limit. Inside a message, a header isn't seen if it
-comes in the middle of a segment, or if no `MSG` follows it, as in an empty batch. What comes after is
+Several transfers can go through one run, with two limits. Inside a message, a header isn't seen if it
+comes in the middle of a segment, or if no `MSG` follows it, as in an empty batch. And `FIN` with no
+separator after it isn't a `FIN`, so the header in `FINCMF?:+'` isn't seen either. What comes after is
 then read with the old separators, so its messages can be misjudged or get no lines.
 
 ## The format
