@@ -11,7 +11,8 @@ pub const head_size = 4
 
 const max_value_size = 35
 
-// One element of an envelope's segment, without its escape characters.
+// One element of an envelope's segment, or one component of another's element 1, without its escape
+// characters. A component that's absent starts at the separator or terminator that came instead.
 pub type Value {
   pub readonly start: Size = 0,
   buffer: [u8; max_value_size] = [0; max_value_size],
@@ -26,14 +27,21 @@ pub type Segment {
   pub readonly next: Spot,  // where the next byte will be
   fault: Fault? = none,     // the first in its bytes
   pub readonly values: [Value; max_values] = [Value {}; max_values],
+  pub readonly extra_at: Size? = none,  // the separator before a component too many in element 1
   pub readonly is_complete: Bool = false,
   value_count: ValueCount?,
-  escape_at: Size? = none,  // the offset of the last byte, if it escapes the next
+  component_count: ValueCount?,  // none unless its components are to be kept
+  escape_at: Size? = none,       // the offset of the last byte, if it escapes the next
 }
 
 // Starts a segment at offset `start` of the input. This only looks ahead at `head`, which has at
 // least `head_size` bytes unless the input ends sooner, so pass those bytes to `scan` as well.
-pub fn Segment.new(head: [u8], start: Size, syntax: Syntax) -> Segment {
+pub fn Segment.new(
+  head: [u8],
+  start: Size,
+  syntax: Syntax,
+  checks_values: Bool = false,
+) -> Segment {
   // `scan` only promises the values that are counted here, and adds to what they already hold.
   claim result.value_count == match result.tag {
     some(:opening | :batch_end) => 1
@@ -44,7 +52,8 @@ pub fn Segment.new(head: [u8], start: Size, syntax: Syntax) -> Segment {
   claim result.next.element == 0 and every value in result.values { value.bytes().is_empty() }
 
   tag = read_tag(head, syntax)
-  Segment { tag, start, next: Spot { byte: start }, value_count: tag?.value_count }
+  component_count = if checks_values { tag?.component_count } else { none }
+  Segment { tag, start, next: Spot { byte: start }, value_count: tag?.value_count, component_count }
 }
 
 // Returns the tag of the segment that `bytes` starts with, if it's one of the table's.
@@ -270,10 +279,12 @@ fn Segment.add(edit self, byte: u8, syntax: Syntax) {
     :forbidden => @report(:forbidden_byte, @next)
     :escape => @escape_at = @next.byte
     :component => {
+      @locate_component(:component)
       @next.component += 1
       if @value_count is not none { @report(:extra_value, @next) }
     }
     :element => {
+      @locate_component(:element)
       @end_element()
       if @value_count is some(count) {
         if @next.element > count { @report(:extra_value, @next) }
@@ -283,6 +294,7 @@ fn Segment.add(edit self, byte: u8, syntax: Syntax) {
       }
     }
     :terminator => {
+      @locate_component(:terminator)
       @end_element()
       if @value_index() is not none { @report(:missing_value, @next) }
       @is_complete = true
@@ -303,9 +315,34 @@ fn Segment.end_element(edit self) {
 }
 
 fn Segment.keep(edit self, byte: u8) {
+  if @value_count is none { return @keep_in_component(byte) }
   index = @value_index() else return
   size = @values[index].size
   if size == max_value_size { return @report(:long_value, @next) }
+  @values[index].buffer[size] = byte
+  @values[index].size = size + 1
+}
+
+// Notes where the next component of element 1 starts, at a separator that hasn't been counted yet.
+inline fn Segment.locate_component(edit self, separator: Class) {
+  count = @component_count else return
+  if @next.element > 1 { return }
+  if @next.element == 0 {
+    @values[0].start = faults.offset_after(@next.byte, Int(separator == :element))
+  } else if @next.component < count {
+    @values[@next.component].start = faults.offset_after(@next.byte, Int(separator == :component))
+  } else if @next.component == count and separator == :component {
+    @extra_at = @next.byte
+  }
+}
+
+// A longer component loses its end, but what's kept is still too long to be a good value.
+fn Segment.keep_in_component(edit self, byte: u8) {
+  count = @component_count else return
+  if @next.element != 1 or @next.component > count { return }
+  index = @next.component - 1
+  size = @values[index].size
+  if size == max_value_size { return }
   @values[index].buffer[size] = byte
   @values[index].size = size + 1
 }

@@ -2,7 +2,7 @@
 fn scanned(text: Str) -> Segment {
   usual = syntax.read_header("CMF?:+'") else panic("a good header was refused")
   cut = each(0..=text.size)
-  var segment = Segment(text, 100, usual)
+  var segment = Segment(text, 100, usual, checks_values: true)
   _ = segment.scan(text.bytes[..cut], usual)
   if not segment.is_complete { _ = segment.scan(text.bytes[cut..], usual) }
   segment
@@ -58,6 +58,38 @@ test "an envelope's value may have 35 bytes" {
 
 test "an envelope's value may not have 36 bytes" {
   expect scanned("MSG+{"A".repeat(36)}'").fault == fault_at(:long_value, 139, 1)
+}
+
+test "the components of a value are kept, without their escapes or later elements" {
+  segment = scanned("WGT+?+1:KG+2:T:3'")
+  expect segment.values[0].bytes() == "+1".bytes and segment.values[0].start == 104
+  expect segment.values[1].bytes() == "KG".bytes and segment.values[1].start == 108
+  expect segment.extra_at is none
+}
+
+test "a component that's absent or empty starts at what came in its place" {
+  (text, index, start) = each(
+    ("WGT'", 0, 103),
+    ("WGT+'", 0, 104),
+    ("WGT++1'", 0, 104),
+    ("WGT+:T'", 0, 104),
+    ("WGT+1'", 1, 105),
+    ("WGT+1+T'", 1, 105),
+    ("WGT+1::T'", 1, 106),
+  )
+  value = scanned(text).values[index]
+  expect value.bytes().is_empty() and value.start == start
+}
+
+test "the first component too many is noted, and isn't a fault in the segment's bytes" {
+  (text, separator) = each(("DAT+1:'", 105), ("DAT+1:2:3'", 105), ("WGT+1:T::'", 107))
+  segment = scanned(text)
+  expect segment.extra_at == separator and segment.fault is none
+}
+
+test "a component of any length keeps its first 35 bytes" {
+  segment = scanned("CON+{"A".repeat(50)}'")
+  expect segment.values[0].bytes() == "A".repeat(35).bytes and segment.fault is none
 }
 
 test "other segments may hold anything" {

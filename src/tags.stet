@@ -6,23 +6,25 @@ pub const tag_count = 15
 pub const max_values = 2
 pub type ValueCount = Int where 1 <= it <= max_values
 
-// Only the values of the envelope's segments are read. Any other segment may hold any values.
-pub table Tag | code: Str | value_count: ValueCount? {
-  opening     | "MSG"     | 1
-  date        | "DAT"     | none
-  party       | "PTY"     | none
-  vessel      | "VSL"     | none
-  loading     | "POL"     | none
-  discharge   | "POD"     | none
-  reference   | "REF"     | none
-  container   | "CON"     | none
-  seal        | "SEL"     | none
-  goods       | "GDS"     | none
-  weight      | "WGT"     | none
-  hazard      | "DGR"     | none
-  note        | "NTE"     | none
-  closing     | "END"     | 2
-  batch_end   | "FIN"     | 1
+// `value_count` is the number of elements in an envelope's segment. `component_count` is the number
+// of components in element 1 of a segment that `--values` checks. Nothing else in a segment is
+// read.
+pub table Tag | code: Str | value_count: ValueCount? | component_count: ValueCount? {
+  opening     | "MSG"     | 1                        | none
+  date        | "DAT"     | none                     | 1
+  party       | "PTY"     | none                     | none
+  vessel      | "VSL"     | none                     | 1
+  loading     | "POL"     | none                     | 1
+  discharge   | "POD"     | none                     | 1
+  reference   | "REF"     | none                     | none
+  container   | "CON"     | none                     | 1
+  seal        | "SEL"     | none                     | none
+  goods       | "GDS"     | none                     | none
+  weight      | "WGT"     | none                     | 2
+  hazard      | "DGR"     | none                     | none
+  note        | "NTE"     | none                     | none
+  closing     | "END"     | 2                        | none
+  batch_end   | "FIN"     | 1                        | none
 }
 
 // Finds the tag whose letters are the low three bytes of a little-endian word.
