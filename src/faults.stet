@@ -5,8 +5,8 @@ import ./tags { Tag }
 pub type Problem =
   | forbidden_byte  // a control character that the header didn't declare
   | bad_escape      // an escape character before a byte that needs none
-  | missing_value   // an envelope's segment lacks a value, or has an empty one
-  | extra_value     // an envelope's segment has one element or component too many
+  | missing_value   // a value that's checked is absent or empty
+  | extra_value     // there's one element or component too many
   | long_value      // a value in an envelope's segment is over the limit
   | cut_short       // the input ends inside a segment
   | unknown_tag
@@ -14,6 +14,12 @@ pub type Problem =
   | missing_segment(Tag)    // this one had to come first
   | wrong_count(Int)        // it holds the right count
   | wrong_reference         // a message's closing segment doesn't repeat its reference
+  // The rest are only found with `--values`.
+  | bad_value
+  | wrong_check_digit(Int)  // it holds the right digit
+  | same_port
+  | weight_out_of_range
+  | gross_under_net(i128)  // it holds the goods' weight in KG, rounded up
 
 // `byte` counts from 0 at the start of the input. Element 0 is the segment's tag, the others count
 // from 1, and so do an element's components.

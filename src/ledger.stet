@@ -1,0 +1,95 @@
+// Judges the values of one message for `--values`, and remembers what later ones are compared with.
+
+must only panic explicitly
+
+import ./faults { Fault, Problem, Spot }
+import ./grammar { Loop }
+import ./segments { Segment, Value }
+import ./tags { ValueCount }
+import ./values { Digit, Weight }
+
+pub type Ledger {
+  loading: Value? = none,                 // the latest vessel's port
+  pub readonly container: Value? = none,  // the latest container's number, unless its CON is faulty
+  net: Weight = 0,                        // of that container's goods so far
+}
+
+pub fn Ledger.new() -> Ledger { Ledger {} }
+
+// Takes the next segment, which has gone to the loop `owner`, and returns its first fault.
+pub fn Ledger.add(edit self, segment: Segment, owner: Loop) -> Fault? {
+  if segment.tag == :container { (@container, @net) = (none, 0) }
+  if segment.flaw() is some(fault) { return fault }
+
+  @add_value(segment, owner) catch fault { return fault }
+  none
+}
+
+fn Ledger.add_value(edit self, segment: Segment, owner: Loop) {
+  value = segment.values[0]
+  match segment.tag {
+    some(:date) => check_only_component(segment, values.is_date(value.bytes()))
+    some(:vessel) => check_number(segment, values.vessel_check_digit(value.bytes()))
+    some(:loading) => {
+      check_only_component(segment, values.is_port(value.bytes()))
+      @loading = value
+    }
+    some(:discharge) => {
+      check_only_component(segment, values.is_port(value.bytes()))
+      if @loading is some(port) and port.bytes() == value.bytes() {
+        fail fault_in(segment, 1, :same_port)
+      }
+    }
+    some(:container) => {
+      check_number(segment, values.container_check_digit(value.bytes()))
+      @container = value
+    }
+    some(:weight) => {
+      weight = read_weight(segment)
+      if owner == :goods {
+        @net += weight
+      } else if weight < @net {
+        fail fault_in(segment, 1, :gross_under_net(values.kilograms_rounded_up(@net)))
+      }
+    }
+    else => {}
+  }
+}
+
+// `check_digit` is none if the number doesn't have the right form.
+fn check_number(segment: Segment, check_digit: Digit?) {
+  expected = check_digit else fail malformed(segment, 1)
+  check_no_more(segment, 1)
+  if segment.values[0].bytes().last() != '0' + u8(expected) {
+    fail fault_in(segment, 1, :wrong_check_digit(expected))
+  }
+}
+
+fn read_weight(segment: Segment) -> Weight {
+  amount = values.read_amount(segment.values[0].bytes()) else fail malformed(segment, 1)
+  unit = values.read_unit(segment.values[1].bytes()) else fail malformed(segment, 2)
+  check_no_more(segment, 2)
+
+  weight = values.weight_of(amount, unit)
+  if not values.is_in_range(weight) { fail fault_in(segment, 1, :weight_out_of_range) }
+  weight
+}
+
+fn check_only_component(segment: Segment, is_well_formed: Bool) {
+  if not is_well_formed { fail malformed(segment, 1) }
+  check_no_more(segment, 1)
+}
+
+fn check_no_more(segment: Segment, count: ValueCount) {
+  byte = segment.extra_at else return
+  fail Fault { problem: :extra_value, spot: Spot { byte, element: 1, component: count + 1 } }
+}
+
+fn malformed(segment: Segment, component: ValueCount) -> Fault {
+  is_missing = segment.values[component - 1].bytes().is_empty()
+  fault_in(segment, component, if is_missing { :missing_value } else { :bad_value })
+}
+
+fn fault_in(segment: Segment, component: ValueCount, problem: Problem) -> Fault {
+  Fault { problem, spot: Spot { byte: segment.values[component - 1].start, element: 1, component } }
+}
