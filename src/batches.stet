@@ -10,6 +10,7 @@ import ./syntax { Syntax }
 
 pub type Batch {
   pub readonly number: Int,
+  pub readonly checks_values: Bool,
   pub readonly message: Message? = none,  // the one that's open
   accepted: Size = 0,
   refused: Size = 0,
@@ -22,15 +23,20 @@ pub type Batch {
 pub spec fn Batch.answered(self) -> Int { @accepted + @refused }
 pub spec fn Batch.begun(self) -> Int { @answered() + Int(@message is not none) }
 
-// Whether all that it holds is its number and its counts.
+// Whether all that it holds is its number, the option and its counts.
 pub spec fn Batch.is_between_messages(self) -> Bool {
-  self == Batch { number: @number, accepted: @accepted, refused: @refused }
+  self == Batch {
+    number: @number,
+    checks_values: @checks_values,
+    accepted: @accepted,
+    refused: @refused,
+  }
 }
 
-pub fn Batch.new(number: Int) -> Batch {
+pub fn Batch.new(number: Int, checks_values: Bool) -> Batch {
   claim result.number == number and result.begun() == 0 and result.is_between_messages()
 
-  Batch { number }
+  Batch { number, checks_values }
 }
 
 // Whether its FIN has come, outside any message.
@@ -38,7 +44,7 @@ pub fn Batch.is_closed(self) -> Bool { @message is none and @trailer is not none
 
 pub fn Batch.add(edit self, segment: Segment, emit: fn(Ack)) {
   // Whatever came before, an MSG starts a message afresh and an END leaves nothing of it behind.
-  claim if segment.tag == :opening { @message == Message(segment) }
+  claim if segment.tag == :opening { @message == Message(segment, @checks_values) }
   claim if segment.tag == :closing { @is_between_messages() }
   claim @trailer == if segment.tag == :batch_end { segment } else { none }
 
@@ -84,7 +90,12 @@ pub fn Batch.add(edit self, segment: Segment, emit: fn(Ack)) {
   }
 
   if segment.tag == :opening { @abandon_message(segment.start, emit) }
-  if edit @message is some(open) { open.add(segment) } else { @message = Message(segment) }
+  if edit @message is some(open) {
+    open.add(segment)
+  } else {
+    @message = Message(segment, @checks_values)
+  }
+
   if segment.tag == :closing { @acknowledge_message(emit) }
 }
 

@@ -13,6 +13,7 @@ import ./syntax { Syntax }
 pub const lookahead = syntax.header_size
 
 pub type Checker {
+  checks_values: Bool,
   offset: Size = 0,  // of the next byte to be read
   batch_count: Int = 0,
   reading: Reading? = none,   // none before a header, and after a FIN
@@ -64,7 +65,7 @@ spec fn Checker.has_passed_on_segments(self, was: Checker) -> Bool {
 
 spec fn Checker.pending_headers(self) -> Int { Int(@reading?.pending is not none) }
 
-pub fn Checker.new() -> Checker { Checker {} }
+pub fn Checker.new(checks_values: Bool) -> Checker { Checker { checks_values } }
 
 // Reads the next part of the input, and returns how many of its bytes were used. The rest, which
 // are fewer than `lookahead`, have to be passed again with what follows them.
@@ -129,7 +130,7 @@ fn Checker.advance(edit self, rest: [u8], is_last: Bool, emit: fn(Ack)) -> Size?
   spec header = (old self).header_to_obey(rest)
   claim if header is some(declared) {
     result == if (old @reading)?.pending is none { syntax.header_size } else { 0 }
-      and @reading == Reading { syntax: declared, batch: Batch(@batch_count) }
+      and @reading == Reading { syntax: declared, batch: Batch(@batch_count, @checks_values) }
       and @batch_count == old @batch_count + 1
   } else {
     @batch_count == old @batch_count
@@ -207,7 +208,7 @@ fn Checker.advance(edit self, rest: [u8], is_last: Bool, emit: fn(Ack)) -> Size?
     if run_size > 0 { return run_size }
 
     if not is_last and rest.size < segments.head_size { return none }
-    reading.segment = Segment(rest, @offset, reading.syntax)
+    reading.segment = Segment(rest, @offset, reading.syntax, @checks_values)
   }
 
   @scan_segment(rest, emit)
@@ -322,7 +323,7 @@ fn Checker.scan_segment(edit self, rest: [u8], emit: fn(Ack)) -> Size {
 fn Checker.begin_batch(edit self, declared: Syntax, start: Size, emit: fn(Ack)) {
   @end_batch(start, emit)
   @batch_count += 1
-  @reading = Reading { syntax: declared, batch: Batch(@batch_count) }
+  @reading = Reading { syntax: declared, batch: Batch(@batch_count, @checks_values) }
   @is_skipping = false
 }
 

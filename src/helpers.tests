@@ -1,8 +1,8 @@
 import ./checker { Checker }
 
 // Checks input that arrives in pieces of this size, and returns the lines that are written.
-pub fn check_in_pieces(input: [u8], piece_size: Int) -> List<Text> {
-  var stream = Checker(), out = "", used = 0, arrived = 0
+pub fn check_in_pieces(input: [u8], piece_size: Int, values: Bool = false) -> List<Text> {
+  var stream = Checker(values), out = "", used = 0, arrived = 0
   while arrived < input.size {
     arrived = min(arrived + piece_size, input.size)
     used += stream.feed(input[used..arrived], false, ack => ack.write_line(edit out))
@@ -15,8 +15,8 @@ pub fn check_in_pieces(input: [u8], piece_size: Int) -> List<Text> {
 }
 
 // Checks input both whole and a byte at a time, which has to give the same lines.
-pub fn check(input: [u8]) -> List<Text> {
-  lines = check_in_pieces(input, input.size)
-  expect check_in_pieces(input, 1) == lines
+pub fn check(input: [u8], values: Bool = false) -> List<Text> {
+  lines = check_in_pieces(input, input.size, values)
+  expect check_in_pieces(input, 1, values) == lines
   lines
 }

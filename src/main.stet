@@ -1,4 +1,4 @@
-// manifest-check [FILE]
+// manifest-check [--values] [FILE]
 //
 // Passes the input to the checker as it arrives, and writes each acknowledgment as a line.
 
@@ -12,6 +12,7 @@ import ./checker { Checker }
 // there's no fault, 1 if there's any, 2 if the input can't be read, and 3 if output was lost.
 data Options {
   file: cli.FileOrDash?,  // the batches to check, by default standard input
+  values: Bool,           // also check dates, vessels, ports, containers and weights
 }
 
 Options is cli.Cli { file as "FILE" }
@@ -24,7 +25,7 @@ fn check_input(options: Options) -> Bool {
   claim before io.Reader.fill(_, wanted) { wanted <= checker.lookahead }
 
   var input = io.reader_or_stdin(options.file?.path())
-  var stream = Checker(), lines = "", is_all_good = true
+  var stream = Checker(options.values), lines = "", is_all_good = true
   loop {
     // No line is kept from one piece of input to the next, and at most six bytes of input are.
     invariant lines.is_empty() and input.buffered().size < checker.lookahead

@@ -1,5 +1,6 @@
 // These tests run the real main on a simulated machine.
 import server/scenarios { CommandResult, becomes_true, run_command, start_command }
+import ./helpers { check }
 import ./maker { Maker }
 import ./model
 
@@ -74,4 +75,73 @@ test "lost output exits with 3" with scenarios {
     process.close_output()
     expect process.wait_for_exit(1m) == 3
   })
+}
+
+// The input is both standard input and the file tangier.cmf. It's also tried a byte at a time.
+fn expect_run(args: Str, input: Str, expected: CommandResult) {
+  with_tool(() => {
+    scenarios.write_file("tangier.cmf", input)
+    expect run_command(args, input: input) == expected
+  })
+
+  expect check(input, values: args.contains("--values")).join("\n") + "\n" == expected.stdout
+}
+
+test "sound values are accepted, at the ends of their ranges" with scenarios {
+  input = """
+    CMF?:+'
+    MSG+A'DAT+20280229+any'PTY'VSL+9321483+L?'ETOILE'POL+ESALG'POD+MAPTM'CON+ATLU0000050+45G1'SEL+x'GDS+080510+Oranges'WGT+21.5:T'GDS'WGT+100:LB'DGR+3'WGT+21545.360:KG+VGM'CON+CSQU3054383'WGT+100:T'VSL+9074729'POL+MAPTM'POD+USNY2'CON+MSCU1234566'GDS'WGT+0.1:KG'GDS'WGT+0.2:KG'WGT+000000.3:KG'END+26+A'
+    FIN+1'
+
+    """
+  stdout = """
+    accepted message=1.1 ref=A vessels=2 containers=3 goods=4
+    closed batch=1 accepted=1 refused=0
+
+    """
+  expect_run("--values tangier.cmf", input, CommandResult { exit_code: 0, stdout })
+}
+
+test "dates, check digits and ports are checked" with scenarios {
+  input = """
+    CMF?:+'
+    MSG+A'DAT+21000229'VSL+9321483'POL+ESALG'POD+MAPTM'CON+CSQU3054383'WGT+2200:KG'END+8+A'
+    MSG+B'DAT+20270107'VSL+9321484'POL+ESALG'POD+MAPTM'CON+CSQU3054383'WGT+2200:KG'END+8+B'
+    MSG+C'DAT+20270107'VSL+9321483'POL+ESAL1'POD+MAPTM'CON+CSQU3054383'WGT+2200:KG'END+8+C'
+    MSG+D'DAT+20270107'VSL+9321483'POL+ESALG'POD+MAPTM'CON+CSQU3054383'WGT+2200:KG'VSL+9074729'POL+MACAS'POD+MACAS'CON+CSQU3054383'WGT+2200:KG'END+13+D'
+    MSG+E'DAT+20270107'VSL+9321483'POL+ESALG'POD+MAPTM'CON+CSQU3054383'WGT+2200:KG'CON+CSQU3045383'WGT+1:T'END+10+E'
+    MSG+F'DAT+20270107'VSL+9321483'POL+ESALG'POD+MAPTM'CON+CSQA3054383'WGT+1:T'END+8+F'
+    MSG+G'DAT+20000229'VSL+9321483'POL+ESALG'POD+MAPTM'CON+CSQU3054383'WGT+2200:KG'END+8+G'
+    FIN+7'
+
+    """
+  stdout = """
+    refused message=1.1 ref=A problem=bad-value byte=18 segment=2 element=1 component=1
+    refused message=1.2 ref=B problem=wrong-check-digit expected=3 byte=119 segment=3 element=1 component=1 in=vessel:1
+    refused message=1.3 ref=C problem=bad-value byte=219 segment=4 element=1 component=1 in=vessel:1
+    refused message=1.4 ref=D problem=same-port byte=377 segment=10 element=1 component=1 in=vessel:2
+    refused message=1.5 ref=E problem=wrong-check-digit expected=1 byte=504 segment=8 element=1 component=1 in=vessel:1/container:2
+    refused message=1.6 ref=F problem=bad-value byte=589 segment=6 element=1 component=1 in=vessel:1/container:1
+    accepted message=1.7 ref=G vessels=1 containers=1 goods=0
+    closed batch=1 accepted=1 refused=6
+
+    """
+  expect_run("--values", input, CommandResult { exit_code: 1, stdout })
+}
+
+test "without the option, no value is checked and no container is named" with scenarios {
+  input = """
+    CMF?:+'
+    MSG+A'DAT+20271345'VSL'POL+MACAS'POD+MACAS'CON+XX'GDS'WGT+9:T'WGT+2:T'END+10+A'
+    MSG+B'DAT+20270107'VSL+9321483'POL+ESALG'POD+MAPTM'CON+CSQU3054383'GDS'WGT+9:T'END+9+B'
+    FIN+2'
+
+    """
+  stdout = """
+    accepted message=1.1 ref=A vessels=1 containers=1 goods=1
+    refused message=1.2 ref=B problem=missing-segment expected=WGT byte=167 segment=9 element=0 component=1 in=vessel:1/container:1
+    closed batch=1 accepted=1 refused=1
+
+    """
+  expect_run("", input, CommandResult { exit_code: 1, stdout })
 }

@@ -5,6 +5,7 @@ must only panic explicitly
 import ./faults { Fault, Spot }
 import ./format
 import ./grammar { Loop, Place, Walk }
+import ./ledger { Ledger }
 import ./segments { Segment, Value }
 import ./syntax { Syntax }
 import ./tags { Tag }
@@ -17,6 +18,7 @@ pub data Finding { fault: Fault, segment: Int, place: Place }
 pub type Message {
   pub readonly reference: Value? = none,  // none if its opening segment is missing or damaged
   walk: Walk,
+  ledger: Ledger?,  // none without `--values`
   segment_count: Int = 1,
   finding: Finding? = none,
   is_closed: Bool = false,  // by a segment with the right count and reference
@@ -58,7 +60,7 @@ pub spec fn Message.is_up_to_date(self) -> Bool {
 }
 
 // Starts a message with its first segment, which ought to be an opening one.
-pub fn Message.new(first: Segment) -> Message {
+pub fn Message.new(first: Segment, checks_values: Bool) -> Message {
   claim not result.is_closed and result.segment_count == 1
   claim result.is_up_to_date() and result.tags == [tag_if_flawless(first)]
   claim result.reference == if tag_if_flawless(first) == :opening { first.values[0] } else { none }
@@ -68,7 +70,12 @@ pub fn Message.new(first: Segment) -> Message {
     result.finding?.fault == first.fault_at_start(:missing_segment(:opening))
   }
 
-  var message = Message { walk: Walk(), tags: proof_only([tag_if_flawless(first)]) }
+  var message = Message {
+    walk: Walk(),
+    ledger: if checks_values { Ledger() } else { none },
+    tags: proof_only([tag_if_flawless(first)]),
+  }
+
   if first.tag != :opening and (first.tag is not none or first.is_complete) {
     message.refuse(first.fault_at_start(:missing_segment(:opening)))
   } else if first.flaw() is some(fault) {
@@ -129,13 +136,13 @@ pub fn Message.add(edit self, segment: Segment) {
       and format.latest_numbers(with_tag) == @walk.latest_numbers()
   }
 
-  if segment.flaw() is some(fault) { return @refuse(fault) }
+  if @fault_in(segment) is some(fault) { return @refuse(fault) }
   if segment.tag != :closing { return }
   if @closing_fault(segment) is some(fault) { @refuse(fault) } else { @is_closed = true }
 }
 
-// The fast path, which does what `add` would for a run of whole, clean segments that aren't part of
-// an envelope. `bytes` starts between segments, at this offset. Returns how many bytes it took.
+// The fast path, which does what `add` would for a run of whole, clean segments that have no value
+// to check. `bytes` starts between segments, at this offset. Returns how many bytes it took.
 pub simd fn Message.add_run(edit self, bytes: [u8], offset: Size, separators: Syntax) -> Size {
   claim same as Message.plain_add_run
   claim result <= bytes.size
@@ -169,6 +176,7 @@ inline fn Message.add_clean(
 
   tag = try segments.read_tag(bytes[at..], separators)
   if tag.value_count is not none { return none }
+  if @ledger is not none and tag.component_count is not none { return none }
   end = try segments.find_clean_end(bytes, at, separators)
   proof segments.earlier_bytes_are_ignored(bytes, at, 0, separators)
 
@@ -216,6 +224,12 @@ inline fn Message.follow(edit self, tag: Tag, start: Size) -> Bool {
   false
 }
 
+// The first fault in a segment that the walk has just taken, or in one that's cut short with no
+// tag.
+inline fn Message.fault_in(edit self, segment: Segment) -> Fault? {
+  if edit @ledger is some(ledger) { ledger.add(segment, @walk.innermost()) } else { segment.flaw() }
+}
+
 fn Message.closing_fault(self, closing: Segment) -> Fault? {
   if closing.count_fault(@segment_count) is some(fault) { return fault }
 
@@ -254,6 +268,7 @@ fn Message.plain_add_clean(
 
   (segment, size) = segments.scan_whole(bytes[at..], faults.offset_after(offset, at), separators)
   if segment.tag is none | some(:opening | :closing | :batch_end) { return none }
+  if @ledger is not none and segment.tag?.component_count is not none { return none }
   if segments.find_clean_end(bytes, at, separators) is none { return none }
 
   @add(segment)

@@ -7,7 +7,7 @@ fn message_of(text: Str) -> Message {
   while at < text.size {
     var segment = Segment(text.bytes[at..], at, usual)
     at += segment.scan(text.bytes[at..], usual)
-    if edit message is some(open) { open.add(segment) } else { message = Message(segment) }
+    if edit message is some(open) { open.add(segment) } else { message = Message(segment, false) }
   }
 
   message else panic("there were no segments")
