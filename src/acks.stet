@@ -45,7 +45,7 @@ pub fn Ack.write_line(self, edit out: Text) {
 fn write_message(ack: MessageAck, edit out: Text) {
   out.add(if ack.verdict is :refused(_) { "refused" } else { "accepted" })
   out.add(" message={ack.batch}.{ack.number}")
-  if ack.reference is some(reference) { write_reference(reference.bytes(), edit out) }
+  if ack.reference is some(reference) { write_field(" ref=", reference.bytes(), edit out) }
 
   match ack.verdict {
     :accepted(vessels, containers, goods) =>
@@ -53,6 +53,7 @@ fn write_message(ack: MessageAck, edit out: Text) {
     :refused(finding) => {
       write_fault(finding.fault, finding.segment, edit out)
       write_place(finding.place, edit out)
+      if finding.container is some(number) { write_field(" con=", number.bytes(), edit out) }
     }
   }
 }
@@ -63,10 +64,10 @@ fn write_batch(ack: BatchAck, edit out: Text) {
   if ack.fault is some(fault) { write_fault(fault, none, edit out) }
 }
 
-// The sender chooses the reference, so it's encoded to keep it from forging a field or a line.
-fn write_reference(reference: [u8], edit out: Text) {
-  out.add(" ref=")
-  for byte in reference {
+// The sender chooses the value, so it's encoded to keep it from forging a field or a line.
+inline fn write_field(label: Str, value: [u8], edit out: Text) {
+  out.add(label)
+  for byte in value {
     if byte is '!'..='~' and byte is not '%' | '=' {
       out.push(byte)
     } else {

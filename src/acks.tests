@@ -33,7 +33,7 @@ test "a batch's line says whether its own envelope was right" {
 
 test "a reference can't forge a field or a line" (reference: List<u8>) {
   var out = ""
-  write_reference(reference, edit out)
+  write_field(" ref=", reference, edit out)
   encoded = out.strip_prefix(" ref=") else panic("the field has no name")
   expect encoded.bytes.all(byte => ' ' < byte < 127 and byte != '=')
   expect encoded.bytes.percent_decode() == reference

@@ -13,7 +13,12 @@ import ./tags { Tag }
 pub type Verdict = accepted(vessels: Int, containers: Int, goods: Int) | refused(Finding)
 
 // A message's first fault. Segments count from 1, which is the opening one.
-pub data Finding { fault: Fault, segment: Int, place: Place }
+pub data Finding {
+  fault: Fault,
+  segment: Int,
+  place: Place,
+  container: Value? = none,  // with `--values`, the number of the one that `place` names
+}
 
 pub type Message {
   pub readonly reference: Value? = none,  // none if its opening segment is missing or damaged
@@ -242,7 +247,8 @@ fn Message.refuse(edit self, fault: Fault) { @refuse_in(@walk.innermost(), fault
 
 fn Message.refuse_in(edit self, owner: Loop, fault: Fault) {
   if @finding is none {
-    @finding = Finding { fault, segment: @segment_count, place: @walk.place(owner) }
+    container = if owner is :container | :goods { @ledger?.container } else { none }
+    @finding = Finding { fault, segment: @segment_count, place: @walk.place(owner), container }
   }
 }
 
