@@ -1,11 +1,12 @@
-// Makes random batches with no fault, and damages them.
+// Makes random batches with no fault, and damages them. With `has_values`, most of their values
+// meet the rules of `--values` too, and the rest come close.
 import random
 import ./model
 
-pub type Maker { rng: random.Rng, declared: List<u8> }
+pub type Maker { rng: random.Rng, declared: List<u8>, has_values: Bool }
 
-pub fn Maker.new(seed: u32) -> Maker {
-  Maker { rng: random.new(seed), declared: copy "?:+'".bytes }
+pub fn Maker.new(seed: u32, has_values: Bool = false) -> Maker {
+  Maker { rng: random.new(seed), declared: copy "?:+'".bytes, has_values }
 }
 
 pub fn Maker.batches(edit self) -> List<u8> {
@@ -60,7 +61,7 @@ pub fn Maker.blanks(edit self) -> List<u8> {
 
 // Chooses the separators for all that's made after it.
 pub fn Maker.header(edit self) -> List<u8> {
-  var choices = copy "?:+'|~\\%\n\r\t".bytes + [0, 29, 127]
+  var choices = copy "?:+'.|~\\%\n\r\t".bytes + [0, 29, 127]
   @rng.shuffle(edit choices)
   @declared = copy choices[..4]
   concat(["CMF", @declared])
@@ -91,7 +92,67 @@ pub fn Maker.body(edit self) -> List<List<u8>> {
   }
 
   tags += @up_to(1, "NTE ")
-  tags.words().map(tag => @segment(tag, List.filled_by(@rng.below(3), _ => @element())))
+  var segments = List<List<u8>>(), previous = ""
+  for tag in tags.words() {
+    var elements = List.filled_by(@rng.below(3), _ => @element())
+    if @has_values and @checked_value(tag, previous) is some(text) {
+      elements.insert(0, @spelled(text))
+    }
+
+    segments.push(@segment(tag, elements))
+    previous = tag
+  }
+
+  segments
+}
+
+// A value for a segment that `--values` checks, with `:` between its components.
+fn Maker.checked_value(edit self, tag: Str, previous: Str) -> Text? {
+  is_close = @rng.below(5) == 0
+  match tag {
+    "DAT" if is_close => "2{@chars("0149", 3)}{@word("02 02 04 12")}{@word("28 29 30 31")}"
+    "DAT" => "2{@chars(model.digits, 3)}0{1 + @rng.below(9)}1{@rng.below(10)}"
+    "VSL" => with_check_digit(@chars(model.digits, 6))
+    "POL" | "POD" if is_close => "MACAS"
+    "POL" | "POD" => @chars(model.letters, 2) + @chars("AZ29", 3)
+    "CON" => with_check_digit(@chars(model.letters, 3) + @chars("UJZ", 1) + @chars(model.digits, 6))
+    "WGT" if previous == "GDS" => @word("0.1:KG 0.20:KG 000001:LB 0.001:LB 100000:LB 45.359:T")
+    "WGT" if is_close => @word("0.3:KG 0.454:KG 1:LB 45359.237:KG 90718.474:KG 220462.263:LB 0:T")
+    "WGT" => @word("100:T 100000.000:KG 220462.262:LB 99.9:T")
+    else => none
+  }
+}
+
+fn with_check_digit(front: Str) -> Text { "{front}{model.check_digit(front)}" }
+
+// Writes a value with the batch's own separators, and now and then with a slip.
+fn Maker.spelled(edit self, text: Str) -> List<u8> {
+  var written = copy text
+  if @rng.below(60) == 0 { written += @word(": :1 ::") }
+  if @rng.below(20) == 0 {
+    from = @rng.below(text.size + 1)
+    to = min(from + [0, 1, 1, text.size][@rng.below(4)], text.size)
+    written = text[..from] + @chars("0129AUa.::", [0, 1, 1, 40][@rng.below(4)]) + text[to..]
+  }
+
+  written.bytes.flat_map(byte => {
+    if byte == ':' {
+      copy @declared[1..2]
+    } else if @declared.has(byte) {
+      [@declared[0], byte]
+    } else {
+      [byte]
+    }
+  })
+}
+
+fn Maker.chars(edit self, choices: Str, count: Int) -> Text {
+  List.filled_by(count, _ => @pick(choices)).utf8_lossy()
+}
+
+fn Maker.word(edit self, choices: Str) -> Text {
+  words = choices.words().list()
+  words[@rng.below(words.size)]
 }
 
 fn Maker.up_to(edit self, most: Int, text: Str) -> Text { text.repeat(@rng.below(most + 1)) }

@@ -39,7 +39,9 @@ fn Flaw.text(self, segment: Str = "") -> Text {
   " problem={@problem} byte={@byte}{segment} element={@element} component={@component}"
 }
 
-data Element { start: Int, value: List<u8> = [] }
+// A component's `end` is the separator or terminator after it.
+data Component { start: Int, end: Int, text: Text }
+data Element { start: Int, value: List<u8> = [], components: List<Component> = [] }
 data Segment { tag: Text, elements: List<Element>, end: Int, flaw: Flaw?, is_cut: Bool }
 
 fn Segment.start(self) -> Int { @elements[0].start }
@@ -52,11 +54,24 @@ fn read_segment(input: [u8], start: Int, declared: [u8]) -> Segment {
   kept = if tag == "END" { 2 } else if tag == "MSG" or tag == "FIN" { 1 } else { 0 }
 
   var elements: List<Element> = [Element { start }], flaws = List<Flaw>(), component = 1, at = start
+  var component_start = start, earlier_data = 0
   while at < input.size {
     byte = input[at]
     element = elements.size - 1
     is_kept = 1 <= element <= kept
     here = Flaw { problem: "", byte: at, element, component }
+    if declared[1..].has(byte) {
+      value = elements[element].value
+      ended = Component {
+        start: component_start,
+        end: at,
+        text: value[earlier_data..].utf8_lossy(),
+      }
+
+      (component_start, earlier_data) = (at + 1, if byte == declared[1] { value.size } else { 0 })
+      elements[element].components.push(ended)
+    }
+
     if byte == declared[1] {
       component += 1
       if kept > 0 {
@@ -100,19 +115,166 @@ fn read_segment(input: [u8], start: Int, declared: [u8]) -> Segment {
 
 fn count_flaw(closing: Segment, count: Int) -> Flaw? {
   element = closing.elements[1]
-  digits = element.value.utf8_lossy()
-  if digits == count.zero_pad(digits.size) { return none }
+  written = element.value.utf8_lossy()
+  if written == count.zero_pad(written.size) { return none }
   Flaw { problem: "wrong-count expected={count}", byte: element.start, element: 1 }
+}
+
+pub const digits = "0123456789"
+pub const letters = "ABCDEFGHIJKLMNOPQRSTUVWXYZ"
+
+// Whether each byte of the text is one of those allowed in its place.
+fn fits(text: Str, allowed: [Str]) -> Bool {
+  text.size == allowed.size and every at in 0..text.size { allowed[at].has(text[at]) }
+}
+
+fn is_number(text: Str, most: Int) -> Bool {
+  1 <= text.size <= most and text.bytes.all(byte => digits.has(byte))
+}
+
+fn to_number(text: Str) -> Int { text.to_int() else panic("its form has been checked") }
+
+fn is_real_date(text: Str) -> Bool {
+  if text.size != 8 or not is_number(text, 8) or not text.starts_with("2") { return false }
+  (year, month, day) = (to_number(text[..4]), to_number(text[4..6]), to_number(text[6..]))
+  february = if year % 400 == 0 or (year % 4 == 0 and year % 100 != 0) { 29 } else { 28 }
+  days = [31, february, 31, 30, 31, 30, 31, 31, 30, 31, 30, 31].get(month - 1) else return false
+  1 <= day <= days
+}
+
+fn is_as_described(tag: Str, index: Int, text: Str) -> Bool {
+  place: Str = "ABCDEFGHIJKLMNOPQRSTUVWXYZ23456789"
+  match tag {
+    "DAT" => is_real_date(text)
+    "VSL" => text.size == 7 and is_number(text, 7)
+    "POL" | "POD" => fits(text, [letters, letters, place, place, place])
+    "CON" => fits(text, [
+      letters,
+      letters,
+      letters,
+      "UJZ",
+      digits,
+      digits,
+      digits,
+      digits,
+      digits,
+      digits,
+      digits,
+    ])
+    _ if index == 1 => text is "KG" | "T" | "LB"
+    else => {
+      (whole, fraction) = text.cut('.')
+      is_number(whole, 6) and is_number(fraction else "0", 3)
+    }
+  }
+}
+
+// The check digit for the characters that come before it in a VSL or a CON.
+pub fn check_digit(front: Str) -> Int {
+  var worth = 0, worths = Map<u8, Int>()
+  for byte in concat([digits, letters]) {
+    if worth is 11 | 22 | 33 { worth += 1 }
+    worths[byte] = worth
+    worth += 1
+  }
+
+  factors: List<Int> = if front.size == 6 {
+    [7, 6, 5, 4, 3, 2]
+  } else {
+    [1, 2, 4, 8, 16, 32, 64, 128, 256, 512]
+  }
+
+  var sum = 0
+  for at, byte in front.bytes {
+    sum += factors[at] * (worths.get(byte) else panic("no worth"))
+  }
+
+  if front.size == 6 { sum % 10 } else if sum % 11 == 10 { 0 } else { sum % 11 }
+}
+
+fn Segment.text(self, index: Int = 0) -> Str { @elements[1].components[index].text }
+
+// Weights are in 10^-12 KG here.
+const kilogram: i128 = 1_000_000_000_000
+
+fn Segment.weight(self) -> i128 {
+  unit: i128 = match @text(1) {
+    "KG" => kilogram
+    "T" => 1000 * kilogram
+    else => kilogram * 45_359_237 / 100_000_000
+  }
+
+  (whole, fraction) = @text().cut('.')
+  places = fraction else ""
+  unit * to_number("{whole}{places}") / Int(10).pow(places.size)
+}
+
+// The first component of its value that's missing, bad or one too many.
+fn Segment.component_flaw(self) -> Flaw? {
+  wanted = if @tag == "WGT" { 2 } else { 1 }
+  element = @elements.get(1)
+    else return Flaw { problem: "missing-value", byte: @end - 1, element: 1 }
+  for index in 0..=wanted {
+    before = element.components[max(index - 1, 0)]
+    here = Flaw { problem: "missing-value", byte: before.end, element: 1, component: index + 1 }
+    part = element.components.get(index) else return if index < wanted { here } else { none }
+    if index == wanted { return Flaw { ..here, problem: "extra-value" } }
+    if part.text == "" { return Flaw { ..here, byte: part.end } }
+    if not is_as_described(@tag, index, part.text) {
+      return Flaw { ..here, problem: "bad-value", byte: part.start }
+    }
+  }
+
+  none
+}
+
+// What `--values` finds wrong with a segment, after earlier ones that have no fault.
+fn value_flaw(earlier: [Segment], segment: Segment, is_in_goods: Bool) -> Flaw? {
+  if segment.tag is not "DAT" | "VSL" | "POL" | "POD" | "CON" | "WGT" { return none }
+  if segment.component_flaw() is some(flaw) { return flaw }
+
+  problem = try value_problem(earlier, segment, is_in_goods)
+  Flaw { problem, byte: segment.elements[1].start, element: 1 }
+}
+
+fn value_problem(earlier: [Segment], segment: Segment, is_in_goods: Bool) -> Text? {
+  text = segment.text()
+  if segment.tag is "VSL" | "CON" {
+    right = check_digit(text[..text.size - 1])
+    if not text.ends_with("{right}") { return "wrong-check-digit expected={right}" }
+  }
+
+  if segment.tag == "POD" and text == from_latest(earlier, "POL")[0].text() { return "same-port" }
+  if segment.tag != "WGT" { return none }
+  if segment.weight() == 0 or segment.weight() > 100_000 * kilogram { return "weight-out-of-range" }
+  if is_in_goods { return none }
+
+  var net: i128 = 0
+  for goods in from_latest(earlier, "CON") {
+    if goods.tag == "WGT" { net += goods.weight() }
+  }
+
+  if segment.weight() < net {
+    "gross-under-net net={(net + kilogram - 1) / kilogram}"
+  } else {
+    none
+  }
+}
+
+fn from_latest(segments: [Segment], tag: Str) -> [Segment] {
+  segments[(segments.find_last_where(segment => segment.tag == tag) else panic("no {tag}"))..]
 }
 
 type Refused { text: Text }
 
 // A message's segments, the index of the next one, and where the message stops.
-data Descent { segments: List<Segment>, at: Int, end: Int }
+data Descent { segments: List<Segment>, at: Int, end: Int, values: Bool }
 
-fn Descent.refusal(self, flaw: Flaw, path: [Text]) -> Refused {
+fn Descent.refusal(self, flaw: Flaw, path: [Text], is_in_con: Bool = false) -> Refused {
   place = if path.is_empty() { "" } else { " in={path.join("/")}" }
-  Refused { text: flaw.text(" segment={@at + 1}") + place }
+  is_named = @values and place.contains("container") and not is_in_con
+  name = if is_named { " con={from_latest(@segments[..@at], "CON")[0].text()}" } else { "" }
+  Refused { text: flaw.text(" segment={@at + 1}") + place + name }
 }
 
 // Fails unless the next segment has a tag that some open loop still permits.
@@ -139,7 +301,15 @@ fn Descent.take_loop(edit self, parts: [Part], outer: [Part], path: [Text]) fail
       count += 1
       permitted = parts[if part.repeats { index } else { index + 1 }..] + outer
       inner_path = if part.name == "" { copy path } else { path + ["{part.name}:{count}"] }
-      if @segments[@at].flaw is some(flaw) { fail @refusal(flaw, inner_path) }
+      var found = @segments[@at].flaw
+      if @values and found is none {
+        found = value_flaw(@segments[..@at], @segments[@at], is_in_goods: path.size == 3)
+      }
+
+      if found is some(flaw) {
+        fail @refusal(flaw, inner_path, is_in_con: part.tag == "CON")
+      }
+
       if part.tag == "END" { return }
       @at += 1
       @look(part.inner + permitted, inner_path)
@@ -154,8 +324,8 @@ fn Descent.take_loop(edit self, parts: [Part], outer: [Part], path: [Text]) fail
 }
 
 // Returns the totals of a message that's accepted.
-fn judge(segments: [Segment], end: Int) -> Text {
-  var descent = Descent { segments, at: 0, end }
+fn judge(segments: [Segment], end: Int, values: Bool) -> Text {
+  var descent = Descent { segments, at: 0, end, values }
   first = segments[0]
   if first.tag != "MSG" and not (first.tag == "" and first.is_cut) {
     fail descent.refusal(Flaw { problem: "missing-segment expected=MSG", byte: first.start() }, [])
@@ -179,7 +349,7 @@ fn judge(segments: [Segment], end: Int) -> Text {
   " vessels={totals[0]} containers={totals[1]} goods={totals[2]}"
 }
 
-fn message_line(name: Str, segments: [Segment], end: Int) -> Text {
+fn message_line(name: Str, segments: [Segment], end: Int, values: Bool) -> Text {
   var label = "message={name}"
   if segments[0].tag == "MSG" and segments[0].flaw is none {
     label += " ref="
@@ -194,7 +364,7 @@ fn message_line(name: Str, segments: [Segment], end: Int) -> Text {
         .join("")
   }
 
-  totals = judge(segments, end) catch refused { return "refused {label}{refused.text}" }
+  totals = judge(segments, end, values) catch refused { return "refused {label}{refused.text}" }
   "accepted {label}{totals}"
 }
 
@@ -214,7 +384,7 @@ fn after_blanks(input: [u8], from: Int) -> Int {
 }
 
 // Reads the batch whose header is at `at`, and moves `at` to its end.
-fn batch_lines(input: [u8], edit at: Int, number: Int) -> List<Text> {
+fn batch_lines(input: [u8], edit at: Int, number: Int, values: Bool) -> List<Text> {
   declared = input[at + 3..at + 7]
   var lines = List<Text>(), open = List<Segment>(), trailer: Segment? = none
   at = after_blanks(input, at + 7)
@@ -238,19 +408,19 @@ fn batch_lines(input: [u8], edit at: Int, number: Int) -> List<Text> {
     if segment.tag == "FIN" and open.is_empty() { break }
 
     if segment.tag == "MSG" and not open.is_empty() {
-      lines.push(message_line("{number}.{lines.size + 1}", open, segment.start()))
+      lines.push(message_line("{number}.{lines.size + 1}", open, segment.start(), values))
       open.clear()
     }
 
     open.push(segment)
     if segment.tag == "END" {
-      lines.push(message_line("{number}.{lines.size + 1}", open, at))
+      lines.push(message_line("{number}.{lines.size + 1}", open, at, values))
       open.clear()
     }
   }
 
   if not open.is_empty() {
-    lines.push(message_line("{number}.{lines.size + 1}", open, at))
+    lines.push(message_line("{number}.{lines.size + 1}", open, at, values))
   }
 
   accepted = lines.count(line => line.starts_with("accepted"))
@@ -264,13 +434,13 @@ fn batch_lines(input: [u8], edit at: Int, number: Int) -> List<Text> {
   lines + [if fault is some(flaw) { "broken {summary}{flaw.text()}" } else { "closed {summary}" }]
 }
 
-pub fn expected_lines(input: [u8]) -> List<Text> {
+pub fn expected_lines(input: [u8], values: Bool = false) -> List<Text> {
   var lines = List<Text>(), batches = 0, at = after_blanks(input, 0)
   if at == input.size { lines.push("skipped problem=no-header byte={at}") }
   while at < input.size {
     if is_header(input[at..]) {
       batches += 1
-      lines.append(batch_lines(input, edit at, batches))
+      lines.append(batch_lines(input, edit at, batches, values))
     } else {
       lines.push("skipped problem=no-header byte={at}")
       while at < input.size and not is_header(input[at..]) { at += 1 }
