@@ -84,7 +84,7 @@ fn write_fault(fault: Fault, segment: Int?, edit out: Text) {
   out.add(" element={fault.spot.element} component={fault.spot.component}")
 }
 
-fn write_problem(problem: Problem, edit out: Text) {
+inline fn write_problem(problem: Problem, edit out: Text) {
   match problem {
     :forbidden_byte => out.add("forbidden-byte")
     :bad_escape => out.add("bad-escape")
@@ -105,7 +105,7 @@ fn write_problem(problem: Problem, edit out: Text) {
   }
 }
 
-fn write_place(place: Place, edit out: Text) {
+inline fn write_place(place: Place, edit out: Text) {
   for depth in 1..=Int(place.innermost) {
     out.add(if depth == 1 { " in=" } else { "/" })
     out.add("{Loop.all[depth].name}:{place.numbers[depth]}")
