@@ -53,7 +53,7 @@ fn write_message(ack: MessageAck, edit out: Text) {
     :refused(finding) => {
       write_fault(finding.fault, finding.segment, edit out)
       write_place(finding.place, edit out)
-      if finding.container is some(number) { write_field(" con=", number.bytes(), edit out) }
+      if finding.container is some(number) { write_field(" con=", number, edit out) }
     }
   }
 }

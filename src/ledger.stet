@@ -6,12 +6,12 @@ import ./faults { Fault, Problem, Spot }
 import ./grammar { Loop }
 import ./segments { Segment, Value }
 import ./tags { ValueCount }
-import ./values { Digit, Weight }
+import ./values { ContainerNumber, Digit, Weight, container_size }
 
 pub type Ledger {
-  loading: Value? = none,                 // the latest vessel's port
-  pub readonly container: Value? = none,  // the latest container's number, unless its CON is faulty
-  net: Weight = 0,                        // of that container's goods so far
+  loading: Value? = none,                           // the latest vessel's port
+  pub readonly container: ContainerNumber? = none,  // the latest, unless its CON is faulty
+  net: Weight = 0,                                  // of that container's goods so far
 }
 
 pub fn Ledger.new() -> Ledger { Ledger {} }
@@ -42,7 +42,9 @@ fn Ledger.add_value(edit self, segment: Segment, owner: Loop) {
     }
     some(:container) => {
       check_number(segment, values.container_check_digit(value.bytes()))
-      @container = value
+      var number = [u8(0); container_size]
+      number.copy_from(value.bytes())
+      @container = number
     }
     some(:weight) => {
       weight = read_weight(segment)

@@ -8,7 +8,8 @@ import ./grammar { Loop, Place, Walk }
 import ./ledger { Ledger }
 import ./segments { Segment, Value }
 import ./syntax { Syntax }
-import ./tags { Tag }
+import ./tags { Tag, tag_count }
+import ./values { ContainerNumber }
 
 pub type Verdict = accepted(vessels: Int, containers: Int, goods: Int) | refused(Finding)
 
@@ -17,13 +18,14 @@ pub data Finding {
   fault: Fault,
   segment: Int,
   place: Place,
-  container: Value? = none,  // with `--values`, the number of the one that `place` names
+  container: ContainerNumber? = none,  // with `--values`, the one that `place` names
 }
 
 pub type Message {
   pub readonly reference: Value? = none,  // none if its opening segment is missing or damaged
   walk: Walk,
-  ledger: Ledger?,  // none without `--values`
+  ledger: Ledger?,             // none without `--values`
+  is_slow: [Bool; tag_count],  // for each tag, whether the fast path has to leave it
   segment_count: Int = 1,
   finding: Finding? = none,
   is_closed: Bool = false,  // by a segment with the right count and reference
@@ -64,6 +66,19 @@ pub spec fn Message.is_up_to_date(self) -> Bool {
     }
 }
 
+const slow_with_values = slow_tags(true)
+const slow_without_values = slow_tags(false)
+
+fn slow_tags(checks_values: Bool) -> [Bool; tag_count] {
+  var is_slow = [false; tag_count]
+  for tag in Tag.all {
+    is_slow[Int(tag)] =
+      tag.value_count is not none or (checks_values and tag.component_count is not none)
+  }
+
+  is_slow
+}
+
 // Starts a message with its first segment, which ought to be an opening one.
 pub fn Message.new(first: Segment, checks_values: Bool) -> Message {
   claim not result.is_closed and result.segment_count == 1
@@ -78,6 +93,7 @@ pub fn Message.new(first: Segment, checks_values: Bool) -> Message {
   var message = Message {
     walk: Walk(),
     ledger: if checks_values { Ledger() } else { none },
+    is_slow: if checks_values { slow_with_values } else { slow_without_values },
     tags: proof_only([tag_if_flawless(first)]),
   }
 
@@ -180,8 +196,7 @@ inline fn Message.add_clean(
   claim if (old self).is_up_to_date() { @is_up_to_date() }
 
   tag = try segments.read_tag(bytes[at..], separators)
-  if tag.value_count is not none { return none }
-  if @ledger is not none and tag.component_count is not none { return none }
+  if @is_slow[Int(tag)] { return none }
   end = try segments.find_clean_end(bytes, at, separators)
   proof segments.earlier_bytes_are_ignored(bytes, at, 0, separators)
 

@@ -6,6 +6,9 @@ import time
 
 pub type Digit = Int where 0 <= it <= 9
 
+pub const container_size = 11
+pub type ContainerNumber = [u8; container_size]
+
 // Weights count in 10^-11 KG, which makes a thousandth of any unit a whole number. An Int would
 // overflow at 93,000 T.
 pub type Weight = i128
@@ -44,7 +47,7 @@ pub fn vessel_check_digit(text: [u8]) -> Digit? {
 
 // The digit that a container's number should end with, or none if it doesn't have the form of one.
 pub fn container_check_digit(text: [u8]) -> Digit? {
-  has_form = text.size == 11
+  has_form = text.size == container_size
     and text[..3].all(byte => byte is 'A'..='Z')
     and text[3] is 'U' | 'J' | 'Z'
     and text[4..].all(byte => byte.is_digit())
