@@ -16,8 +16,8 @@ def repeated(piece, times):
     return itertools.repeat(piece * 1000, times // 1000)
 
 
-def check(name, parts, lines, exit_code=0):
-    program = subprocess.Popen([os.environ["PROGRAM"]], stdin=subprocess.PIPE, stdout=subprocess.PIPE)
+def check(name, parts, lines, exit_code=0, options=()):
+    program = subprocess.Popen([os.environ["PROGRAM"], *options], stdin=subprocess.PIPE, stdout=subprocess.PIPE)
 
     def send():
         with program.stdin:
@@ -97,4 +97,38 @@ check(
     [repeated(b"CMF?:", 20_000_000)],
     ["skipped problem=no-header byte=0"],
     exit_code=1,
+)
+
+VALUED = b"MSG+A'DAT+20270107'VSL+9321483'POL+ESALG'POD+MAPTM'CON+CSQU3054383'"
+NAMED = "in=vessel:1/container:1 con=CSQU3054383"
+
+n = 5_000_000
+check(
+    "five million goods of 100 T, and a thousandth of a pound, in one container",
+    [[HEADER, VALUED], repeated(b"GDS'WGT+100:T'", n), [b"GDS'WGT+0.001:LB'WGT+100:T'END+%d+A'FIN+1'" % (2 * n + 10)]],
+    [
+        f"refused message=1.1 ref=A problem=gross-under-net net={100_000 * n + 1} byte={95 + 14 * n}"
+        f" segment={2 * n + 9} element=1 component=1 {NAMED}",
+        "closed batch=1 accepted=0 refused=1",
+    ],
+    exit_code=1,
+    options=["--values"],
+)
+
+check(
+    "five million goods that weigh exactly as much as their container",
+    [[HEADER, VALUED], repeated(b"GDS'WGT+0.02:LB'", n), [b"WGT+45359.237:KG'END+%d+A'FIN+1'" % (2 * n + 8)]],
+    [f"accepted message=1.1 ref=A vessels=1 containers=1 goods={n}", CLOSED],
+    options=["--values"],
+)
+
+check(
+    "an amount of 100 MB",
+    [[HEADER, VALUED, b"WGT+"], repeated(b"00000", 20_000_000), [b"1:T'END+8+A'FIN+1'"]],
+    [
+        f"refused message=1.1 ref=A problem=bad-value byte=78 segment=7 element=1 component=1 {NAMED}",
+        "closed batch=1 accepted=0 refused=1",
+    ],
+    exit_code=1,
+    options=["--values"],
 )

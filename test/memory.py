@@ -25,8 +25,8 @@ def write_input(out, start, piece, millions):
     out.flush()
 
 
-def check(name, start, piece, millions, line_count, from_file=False):
-    command, peaks = [os.environ["PROGRAM"]], []
+def check(name, start, piece, millions, line_count, from_file=False, options=()):
+    command, peaks = [os.environ["PROGRAM"], *options], []
     if from_file:
         with open("input", "wb") as file:
             write_input(file, start, piece, millions)
@@ -71,3 +71,10 @@ check("one long FIN", HEADER + b"FIN+", b"CMF??", 10, 1)
 check("blanks", HEADER + OPENING, b" \t\r\n", 10, 2)
 check("blanks after a header in a message", HEADER + OPENING + b"CMF!^|~", b" \t\r\n", 10, 2)
 check("no header", b"", b"CMF?:", 10, 1)
+
+values = ["--values"]
+container = b"MSG+A'DAT+20270107'VSL+9321483'POL+ESALG'POD+MAPTM'CON+CSQU3054383'"
+check("messages with values", HEADER, container + b"WGT+1:T'END+8+A'", 2, 2_000_001, options=values)
+check("goods in one container", HEADER + container, b"GDS'WGT+100:T'", 10, 2, options=values)
+check("one long amount", HEADER + container + b"WGT+", b"11111", 10, 2, options=values)
+check("one value of many components", HEADER + container + b"WGT+", b"1:T::", 10, 2, options=values)
