@@ -49,7 +49,7 @@ fn Ledger.add_value(edit self, segment: Segment, owner: Loop) {
     some(:weight) => {
       weight = read_weight(segment)
       if owner == :goods {
-        @net += weight
+        @net = @net.checked_add(weight) else panic("the input is shorter than 64 PiB")
       } else if weight < @net {
         fail fault_in(segment, 1, :gross_under_net(values.kilograms_rounded_up(@net)))
       }

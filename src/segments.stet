@@ -33,6 +33,7 @@ pub type Segment {
   component_count: ValueCount?,  // none unless its components are to be kept
   escape_at: Size? = none,       // the offset of the last byte, if it escapes the next
 }
+  claim @next.component >= 1
 
 // Starts a segment at offset `start` of the input. This only looks ahead at `head`, which has at
 // least `head_size` bytes unless the input ends sooner, so pass those bytes to `scan` as well.

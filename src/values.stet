@@ -3,6 +3,7 @@
 must only panic explicitly
 
 import time
+import ./rules
 
 pub type Digit = Int where 0 <= it <= 9
 
@@ -23,6 +24,8 @@ pub table Unit | code: Str | thousandth: Int {
 }
 
 pub fn is_date(text: [u8]) -> Bool {
+  claim result == rules.is_date(text)
+
   if text.size != 8 { return false }
   year = text[..4].parse_digits(10) else return false
   month = text[4..6].parse_digits(10) else return false
@@ -31,6 +34,8 @@ pub fn is_date(text: [u8]) -> Bool {
 }
 
 pub fn is_port(text: [u8]) -> Bool {
+  claim result == rules.is_port(text)
+
   text.size == 5
     and text[..2].all(byte => byte is 'A'..='Z')
     and text[2..].all(byte => byte is 'A'..='Z' | '2'..='9')
@@ -38,6 +43,8 @@ pub fn is_port(text: [u8]) -> Bool {
 
 // The digit that a vessel's number should end with, or none if it doesn't have the form of one.
 pub fn vessel_check_digit(text: [u8]) -> Digit? {
+  claim result == rules.vessel_digit(text)
+
   if text.size != 7 or not text.all(byte => byte.is_digit()) { return none }
 
   var sum = 0
@@ -47,6 +54,8 @@ pub fn vessel_check_digit(text: [u8]) -> Digit? {
 
 // The digit that a container's number should end with, or none if it doesn't have the form of one.
 pub fn container_check_digit(text: [u8]) -> Digit? {
+  claim result == rules.container_digit(text)
+
   has_form = text.size == container_size
     and text[..3].all(byte => byte is 'A'..='Z')
     and text[3] is 'U' | 'J' | 'Z'
@@ -60,6 +69,9 @@ pub fn container_check_digit(text: [u8]) -> Digit? {
 
 // What a digit or a capital counts for. The letters go up from 10, and skip 11, 22 and 33.
 fn worth(byte: u8) -> Int {
+  require byte is '0'..='9' | 'A'..='Z'
+  claim result == rules.worth(byte) and 0 <= result <= 38
+
   if byte.is_digit() { return Int(byte - '0') }
   unskipped = 10 + Int(byte - 'A')
   unskipped + (unskipped - 1) / 10
@@ -67,6 +79,8 @@ fn worth(byte: u8) -> Int {
 
 // Reads a weight's amount, as thousandths of its unit.
 pub fn read_amount(text: [u8]) -> Int? {
+  claim result == rules.thousandths(text)
+
   (whole, fraction) = text.cut('.')
   if whole.size > 6 { return none }
   thousandths = 1000 * try whole.parse_digits(10)
@@ -88,4 +102,8 @@ pub fn weight_of(thousandths: Int, unit: Unit) -> Weight { i128(thousandths) * u
 
 pub fn is_in_range(weight: Weight) -> Bool { 0 < weight <= max_weight }
 
-pub fn kilograms_rounded_up(weight: Weight) -> i128 { -(-weight).floor_div(kilogram) }
+pub fn kilograms_rounded_up(weight: Weight) -> i128 {
+  claim rules.kilograms(result - 1) < weight <= rules.kilograms(result)
+
+  weight / kilogram + Int(weight % kilogram > 0)
+}
