@@ -16,8 +16,12 @@ pub type Batch {
   refused: Size = 0,
   pub readonly trailer: Segment? = none,  // the latest segment, if it's a FIN
 }
-  claim if @message is some(open) { open.is_up_to_date() }
-  claim every method { @number == old @number }
+  claim if @message is some(open) {
+    open.is_up_to_date() and open.checks_values() == @checks_values
+  }
+  claim every method {
+    @number == old @number and @checks_values == old @checks_values
+  }
 
 // How many of its messages have been acknowledged, and how many have begun.
 pub spec fn Batch.answered(self) -> Int { @accepted + @refused }
@@ -34,6 +38,7 @@ pub spec fn Batch.is_between_messages(self) -> Bool {
 }
 
 pub fn Batch.new(number: Int, checks_values: Bool) -> Batch {
+  claim result.checks_values == checks_values
   claim result.number == number and result.begun() == 0 and result.is_between_messages()
 
   Batch { number, checks_values }
@@ -55,6 +60,7 @@ pub fn Batch.add(edit self, segment: Segment, emit: fn(Ack)) {
   claim if old @message is some(open) and segment.tag is not some(:opening | :closing) {
     @message is some(now)
       and now.reference == open.reference
+      and now.entries == open.entries_with(segment)
       and now.tags
         == open.tags
           + [if segment.tag == :batch_end { none } else { messages.tag_if_flawless(segment) }]

@@ -19,7 +19,9 @@ pub type Checker {
   reading: Reading? = none,   // none before a header, and after a FIN
   is_skipping: Bool = false,  // whether a missing header has been reported since the last one
 }
-  claim if @reading is some(reading) { reading.batch.number == @batch_count }
+  claim if @reading is some(reading) {
+    reading.batch.number == @batch_count and reading.batch.checks_values == @checks_values
+  }
   claim if @reading?.segment is some(segment) { not segment.is_complete }
 
   // Going back to before a pending header takes back no acknowledgment, and loses no message.
@@ -28,6 +30,7 @@ pub type Checker {
       and reading.batch.message is not none
       and pending.batch.message is not none
       and pending.batch.number == reading.batch.number
+      and pending.batch.checks_values == @checks_values
       and pending.batch.answered() == reading.batch.answered()
   }
 

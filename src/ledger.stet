@@ -4,6 +4,7 @@ must only panic explicitly
 
 import ./faults { Fault, Problem, Spot }
 import ./grammar { Loop }
+import ./rules { Entry }
 import ./segments { Segment, Value }
 import ./tags { ValueCount }
 import ./values { ContainerNumber, Digit, Weight, container_size }
@@ -14,10 +15,54 @@ pub type Ledger {
   net: Weight = 0,                                  // of that container's goods so far
 }
 
+pub spec fn entry_of(segment: Segment, is_net: Bool) -> Entry {
+  Entry {
+    tag: segment.tag,
+    is_net,
+    first: segment.values[0].bytes(),
+    second: segment.values[1].bytes(),
+    has_more: segment.extra_at is not none,
+  }
+}
+
+// Whether it remembers just what these values leave for later ones.
+pub spec fn Ledger.agrees_with(self, entries: [Entry]) -> Bool {
+  @port() == rules.latest(entries, :loading)
+    and spelled(@container) == rules.latest(entries, :container)
+    and @net == rules.net_so_far(entries)
+}
+
+spec fn Ledger.port(self) -> [u8] {
+  if @loading is some(port) { port.bytes() } else { [] }
+}
+
+pub spec fn spelled(container: ContainerNumber?) -> [u8] {
+  if container is some(number) { number[..] } else { [] }
+}
+
 pub fn Ledger.new() -> Ledger { Ledger {} }
 
 // Takes the next segment, which has gone to the loop `owner`, and returns its first fault.
 pub fn Ledger.add(edit self, segment: Segment, owner: Loop) -> Fault? {
+  spec entry = entry_of(segment, owner == :goods)
+  claim if segment.flaw() is not none or not rules.has_value(segment.tag) {
+    result == segment.flaw()
+  } else {
+    (result is none) == rules.is_met(entry, (old self).port(), old @net)
+  }
+
+  claim if not rules.has_value(segment.tag) { self == old self }
+  claim if result is none {
+    @port() == (if segment.tag == :loading { entry.first } else { (old self).port() })
+      and @net == if segment.tag == :container { 0 } else { old @net + entry.net() }
+  }
+
+  claim if segment.tag == :container {
+    spelled(@container) == if result is none { entry.first } else { [] }
+  } else {
+    @container == old @container
+  }
+
   if segment.tag == :container { (@container, @net) = (none, 0) }
   if segment.flaw() is some(fault) { return fault }
 

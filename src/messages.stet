@@ -5,7 +5,8 @@ must only panic explicitly
 import ./faults { Fault, Spot }
 import ./format
 import ./grammar { Loop, Place, Walk }
-import ./ledger { Ledger }
+import ./ledger { Ledger, entry_of, spelled }
+import ./rules { Entry }
 import ./segments { Segment, Value }
 import ./syntax { Syntax }
 import ./tags { Tag, tag_count }
@@ -31,19 +32,34 @@ pub type Message {
   is_closed: Bool = false,  // by a segment with the right count and reference
   // of all its segments so far, with none for a faulty one
   pub readonly tags: ProofOnly<List<Tag?>>,
+  // with `--values`, all the values so far that it checks, even those after a fault
+  pub readonly entries: ProofOnly<List<Entry>> = proof_only([]),
 }
+  claim @is_slow == if @checks_values() { slow_with_values } else { slow_without_values }
   claim every pub method {
     if (old self).is_up_to_date() { @is_up_to_date() }
   }
-  claim every method { @reference == old @reference }
+  claim every method {
+    @reference == old @reference and @checks_values() == (old self).checks_values()
+  }
+
+pub spec fn Message.checks_values(self) -> Bool { @ledger is not none }
+
+// Its entries, once this segment has been added.
+pub spec fn Message.entries_with(self, segment: Segment) -> [Entry] {
+  if not (@checks_values() and rules.has_value(segment.tag)) { return @entries }
+  @entries + [entry_of(segment, is_net: @tags.last() == some(:goods))]
+}
 
 // Whether this segment, after those so far, makes a sound message: one that follows the format, has
 // no faulty segment, and ends with the number of its segments and the reference that it began with.
+// With `--values`, its values meet the rules too.
 pub spec fn Message.is_sound_with(self, last: Segment) -> Bool {
   format.is_in_order(@tags + [tag_if_flawless(last)])
     and last.values[0].bytes().parse_digits(10) == @tags.size + 1
     and @reference is some(reference)
     and reference.bytes() == last.values[1].bytes()
+    and (not @checks_values() or rules.are_met(@entries))
 }
 
 pub spec fn tag_if_flawless(segment: Segment) -> Tag? {
@@ -61,8 +77,13 @@ pub spec fn Message.is_up_to_date(self) -> Bool {
         and @walk.total(:container) == @tags.count_of(:container)
         and @walk.total(:goods) == @tags.count_of(:goods)
         and @walk.latest_numbers() == format.latest_numbers(@tags)
+        and if @ledger is some(ledger) {
+          rules.are_met(@entries) and ledger.agrees_with(@entries)
+        } else {
+          true
+        }
     } else {
-      stage is none | some(:closing)
+      stage is none | some(:closing) or (@checks_values() and not rules.are_met(@entries))
     }
 }
 
@@ -83,6 +104,7 @@ fn slow_tags(checks_values: Bool) -> [Bool; tag_count] {
 pub fn Message.new(first: Segment, checks_values: Bool) -> Message {
   claim not result.is_closed and result.segment_count == 1
   claim result.is_up_to_date() and result.tags == [tag_if_flawless(first)]
+  claim result.checks_values() == checks_values and result.entries.is_empty()
   claim result.reference == if tag_if_flawless(first) == :opening { first.values[0] } else { none }
 
   // Any other tag is out of place here, which comes before whatever else is wrong with its segment.
@@ -112,6 +134,7 @@ pub fn Message.new(first: Segment, checks_values: Bool) -> Message {
 pub fn Message.add(edit self, segment: Segment) {
   claim @segment_count == old @segment_count + 1
   claim @tags == old @tags + [tag_if_flawless(segment)]
+  claim @entries == (old self).entries_with(segment)
 
   // A sound message is accepted, and no other is.
   claim if (old self).is_up_to_date() { @is_accepted() == (old self).is_sound_with(segment) } by {
@@ -122,6 +145,13 @@ pub fn Message.add(edit self, segment: Segment) {
   // container's weight, and the weight of all its goods.
   claim if (old self).is_up_to_date() and @is_accepted() { format.has_required(@tags) } by {
     format.order_has_required(@tags)
+  }
+
+  // With `--values`, no container is accepted that weighs less than its goods.
+  claim if (old self).is_up_to_date() and @checks_values() and @is_accepted() {
+    not rules.has_light_container(@entries)
+  } by {
+    rules.no_container_is_light(@entries)
   }
 
   // Nothing undoes a refusal, and a segment that passes over a required one causes a refusal.
@@ -135,12 +165,22 @@ pub fn Message.add(edit self, segment: Segment) {
       and (format.stage_of(with_tag) is none or finding.place.is_of_last(with_tag))
   }
 
+  // It names the container that it's in, unless it's in the CON that opens it.
+  claim if (old self).is_up_to_date() and old @finding is none and @finding is some(finding) {
+    if segment.tag == :container and format.stage_of(with_tag) is not none {
+      finding.container is none
+    } else {
+      (old self).names_container(finding)
+    }
+  }
+
   claim if @is_closed and not old @is_closed {
     segment.tag == :closing
       and segment.is_complete
       and segment.values[0].bytes().parse_digits(10) == @segment_count
   }
 
+  @entries = proof_only(@entries_with(segment))
   @tags = proof_only(@tags + [tag_if_flawless(segment)])
   @segment_count += 1
   if @finding is not none { return }
@@ -209,10 +249,23 @@ inline fn Message.add_clean(
 // Refuses the message because its closing segment should have come at this offset, and didn't.
 pub fn Message.interrupt(edit self, offset: Size) {
   claim @finding is not none
+  claim if (old self).is_up_to_date() and old @finding is none and @finding is some(finding) {
+    (old self).names_container(finding)
+  }
 
   @tags = proof_only(@tags + [none])
   @segment_count += 1
   @refuse(Fault { problem: :missing_segment(:closing), spot: Spot { byte: offset } })
+}
+
+// Whether it has the latest CON's number if it's in a container with `--values`, and otherwise
+// none.
+spec fn Message.names_container(self, finding: Finding) -> Bool {
+  if @checks_values() and finding.place.innermost is :container | :goods {
+    spelled(finding.container) == rules.latest(@entries, :container)
+  } else {
+    finding.container is none
+  }
 }
 
 pub spec fn Message.is_accepted(self) -> Bool { @is_closed and @finding is none }

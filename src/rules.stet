@@ -1,6 +1,80 @@
 // The rules for values, as README.md gives them. This is only for claims, and shares nothing with
 // values.stet or ledger.stet, so a change to a rule has to be made in both.
 
+part lemmas/weights
+
+import ./tags { Tag }
+
+// The value of one segment that has one to check.
+pub spec data Entry {
+  tag: Tag?,
+  is_net: Bool,  // whether it comes just after a GDS
+  first: List<u8>,
+  second: List<u8>,
+  has_more: Bool,  // whether it has a component too many
+}
+
+pub spec fn has_value(tag: Tag?) -> Bool {
+  tag is some(:date | :vessel | :loading | :discharge | :container | :weight)
+}
+
+// Whether all of a message's values meet the rules.
+pub spec fn are_met(entries: [Entry]) -> Bool {
+  last = entries.last() else return true
+  earlier = entries[..entries.size - 1]
+  are_met(earlier) and is_met(last, latest(earlier, :loading), net_so_far(earlier))
+}
+
+// Whether one value does, given its vessel's port of loading and the goods in its container.
+pub spec fn is_met(entry: Entry, loading: [u8], net: Int) -> Bool {
+  text = entry.first
+  not entry.has_more and match entry.tag {
+    some(:date) => is_date(text)
+    some(:vessel) => vessel_digit(text) is some(digit) and text[6] == 48 + digit
+    some(:loading) => is_port(text)
+    some(:discharge) => is_port(text) and text != loading
+    some(:container) => container_digit(text) is some(digit) and text[10] == 48 + digit
+    else => 0 < entry.weight() <= kilograms(100_000) and (entry.is_net or entry.weight() >= net)
+  }
+}
+
+// The last value with this tag, or nothing if there's none.
+pub spec fn latest(entries: [Entry], tag: Tag) -> [u8] {
+  last = entries.last() else return []
+  if last.tag == tag { last.first } else { latest(entries[..entries.size - 1], tag) }
+}
+
+// What the goods since the last CON weigh.
+pub spec fn net_so_far(entries: [Entry]) -> Int {
+  last = entries.last() else return 0
+  if last.tag == :container { 0 } else { net_so_far(entries[..entries.size - 1]) + last.net() }
+}
+
+// A malformed weight counts as 0, which is out of range.
+pub spec fn Entry.weight(self) -> Int { weight(@first, @second) else 0 }
+
+pub spec fn Entry.net(self) -> Int {
+  if @tag == :weight and @is_net { @weight() } else { 0 }
+}
+
+// The harm that must never happen: a gross weight is under the net weights between it and its CON.
+pub spec fn has_light_container(entries: [Entry]) -> Bool {
+  any from in 0..entries.size {
+    any to in from + 1..entries.size {
+      is_one_container(entries, from, to)
+        and entries[to].tag == :weight
+        and not entries[to].is_net
+        and entries[to].weight() < entries[from..to].sum(entry => entry.net())
+    }
+  }
+}
+
+spec fn is_one_container(entries: [Entry], from: Int, to: Int) -> Bool {
+  require 0 <= from < to <= entries.size
+
+  entries[from].tag == :container and every at in from + 1..to { entries[at].tag != :container }
+}
+
 pub spec fn is_date(text: [u8]) -> Bool {
   if text.size != 8 or not are_digits(text) { return false }
   (year, month, day) = (number(text[..4]), number(text[4..6]), number(text[6..]))
