@@ -127,6 +127,9 @@ fn Checker.advance(edit self, rest: [u8], is_last: Bool, emit: fn(Ack)) -> Size?
   }
 
   claim @has_passed_on_segments(old self)
+  claim send_batch.calls.size + @open_batches() == Batch.new.calls.size + (old self).open_batches()
+  claim send_message.calls.size + @open_messages()
+    == Message.new.calls.size + (old self).open_messages()
 
   // A header starts a batch between messages, in a FIN there, or once an MSG has come after it.
   // Nothing else changes the separators.
