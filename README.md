@@ -14,9 +14,13 @@ That prints:
     accepted message=2.1 ref=CAS-77 vessels=1 containers=1 goods=0
     closed batch=2 accepted=1 refused=0
 
-It exits with 0 if there's no fault, 1 if there's any, 2 for a wrong option or input that can't be
-read, and 3 if output was lost. On a 2.1 GHz core it checks 400 to 650 MB of ordinary manifests a
-second. It took under 1 MB of memory for 20 GB of them, and under 3 MB for nothing but faults.
+With `--values` it also checks dates, vessels, ports, containers and weights, as [Values](#values) says.
+The sample's container numbers are made up, so that refuses all of its messages.
+
+It exits with 0 if there's no fault, 1 if there's any, 2 for a wrong option or input that can't be read,
+and 3 if output was lost. On a 2.1 GHz core it checks 400 to 650 MB of ordinary manifests a second, and
+about a quarter of that with `--values`. It took under 1 MB of memory for 20 GB of them, and under 3 MB
+for nothing but faults.
 
 Several transfers can go through one run, with two limits. Inside a message, a header isn't seen if it
 comes in the middle of a segment, or if no `MSG` follows it, as in an empty batch. And `FIN` with no
@@ -60,8 +64,8 @@ ignored. A segment starts with its tag, and a message has them in this order:
 | `END` | closing, with the number of segments from `MSG` to `END`, and the reference | the message | 1 |
 
 Nothing marks the end of a loop. A segment goes to the innermost open loop that can take it, so in
-`CON GDS WGT WGT` the first weight is the goods' and the second is the container's. Only the values
-of `MSG`, `END` and `FIN` are checked, and each has 1 to 35 bytes.
+`CON GDS WGT WGT` the first weight is the goods' and the second is the container's. Without
+`--values`, only the values of `MSG`, `END` and `FIN` are checked. Each of those has 1 to 35 bytes.
 
 A batch may break off without its `FIN`. A header then starts the next one:
 - between messages, or anywhere within a `FIN` that's outside any message, whatever follows it
@@ -92,6 +96,40 @@ is 1, and `element` 0 is the tag. `in` says which vessel, container and goods it
 | `cut-short` | The input ends inside a segment, or a header interrupts a `FIN`. |
 | `no-header` | A header had to come here. |
 
+## Values
+
+With `--values`, element 1 of these segments is checked, without its escape characters. Later elements
+and other segments may still hold anything. A weight has two components, and the rest have one.
+Letters are ASCII capitals.
+
+| Segment | Value |
+|-|-|
+| `DAT` | A real date, as `YYYYMMDD`, in the years 2000 to 2999. |
+| `VSL` | Six digits and a check digit. Multiply the six by 7, 6, 5, 4, 3 and 2. The check digit is the sum's last digit. |
+| `POL`, `POD` | Two letters, then three characters, each a letter or a digit from 2 to 9. |
+| `CON` | Three letters, then `U`, `J` or `Z`, six digits and a check digit. `A` is worth 10, and the letters count up, skipping 11, 22 and 33. Multiply the first ten characters by 1, 2, 4 and so on to 512. The check digit is the sum's remainder by 11, with 10 written as 0. |
+| `WGT` | An amount, then a unit. The amount is one to six digits, optionally followed by `.` and one to three digits. The unit is `KG`, `T` (1000 KG) or `LB` (0.45359237 KG). Weights are added and compared exactly. |
+
+Any other fault in the segment comes first. Then its components are judged from left to right:
+
+| Problem | The component | Its `byte` |
+|-|-|-|
+| `missing-value` | is absent or empty | the separator or terminator that came in its place |
+| `bad-value` | isn't as described above, check digit aside | its first, even if that's an escape character |
+| `extra-value` | is one too many, even if it's empty | the separator before it |
+
+Then come these, in this order, at the value's first byte:
+
+| Problem | Meaning |
+|-|-|
+| `wrong-check-digit` | The check digit isn't the `expected` one. |
+| `same-port` | A `POD` is the same as its own vessel's `POL`. |
+| `weight-out-of-range` | A weight is zero, or over 100 T. |
+| `gross-under-net` | A container weighs less than its own goods. `net` is their sum in KG, rounded up. |
+
+With the option, any refusal whose `in` names a container ends with that container's number, as in
+`con=CSQU3054383`, unless the fault is in the `CON` that opens it.
+
 ## What's proved
 
 **Reading bytes**
@@ -109,8 +147,9 @@ is 1, and `element` 0 is the tag. `in` says which vessel, container and goods it
 - Each step through the table gives the tag to the innermost open loop that can take it. It's refused
   exactly when no loop can, or when it would leave out a required segment.
 - A message is accepted exactly when it's sound: no fault was found in a segment's bytes, its tags
-  follow the format, and its `END` has the number of its segments and repeats its reference.
-  src/format.stet states the format for this proof, apart from the program's table.
+  follow the format, and its `END` has the number of its segments and repeats its reference. With
+  `--values`, its values have to meet the rules too. src/format.stet and src/rules.stet state the format
+  and the rules for this proof, apart from the program's own code.
 - So an accepted message has its date and a vessel. Each vessel has both ports and a container, and
   each container and all goods have their own weight. Its totals are the numbers of its `VSL`, `CON`
   and `GDS` segments.
@@ -118,8 +157,15 @@ is 1, and `element` 0 is the tag. `in` says which vessel, container and goods it
   is placed in the vessel, container and goods that the segment belongs to.
 - A message that starts with any known tag but `MSG` is refused for its missing `MSG`, at its first
   byte, even if that segment is cut short.
+- With `--values`, no accepted container weighs less than the exact sum of its goods. A refusal in a
+  container has the number from the latest `CON`, and one in the `CON` that opens it has none. Nor has a
+  refusal outside any container, or without the option.
+- These start from the components that were kept of each value. Cutting those out of a segment's bytes
+  is only tested.
 
 **Keeping messages apart**
+
+All of this holds both with `--values` and without it.
 - A header starts a batch between messages, or in a `FIN` there, which is scanned only as far as the
   next byte that could begin one. At the start of a segment in a message, it starts one exactly when
   its `MSG` follows, after any blanks. The batch before ends where the header starts, with nothing
@@ -155,12 +201,15 @@ that no count overflows.
 - **Faults in a segment's bytes.** That a forbidden byte or a bad escape is found, and that nothing
   else counts as one, is proved only for a segment that comes in one piece and isn't an `MSG`, `END`
   or `FIN`. The rest is tested, and so are missing, extra and long values.
+- **With `--values`:** that a value's components are cut out rightly, and that one too long to keep is
+  refused. That the same input has the same messages and batches with the option as without it.
 - **What a refusal says:** which fault it names, and its byte, element and component, but for a missing
   `MSG` before a known tag. So is the rest of its position, where the tag can't come next or the `MSG`
-  or `END` is missing, and that the acknowledgment is given the position that was found.
+  or `END` is missing, and that the acknowledgment is given the position and container that were found.
+  The `expected` digit and the `net` in a refusal are tested too.
 - **The output:** that each acknowledgment is written, its text, the `skipped` lines and the exit code.
 - **That the fast path takes ordinary segments,** and doesn't leave them all to the slow one.
-- **The built program's memory.** Where there's a /proc, test/memory.py holds its peak to 8 MB, on eleven
+- **The built program's memory.** Where there's a /proc, test/memory.py holds its peak to 8 MB, on fifteen
   inputs of up to 380 MB.
 
 The tests compare all of the output with a separate, plain model's, on generated and damaged batches
@@ -169,5 +218,6 @@ three of a list of stray envelope parts, in a message, and expects all that foll
 one to be judged as if it weren't there. It tries every change of one byte in a small message, and has
 each case that NOTES.md says the rules leave out. src/handover.tests breaks a generated batch off
 between two segments or inside its `FIN`, and expects it and the next to get the lines that they get
-alone.
+alone. src/option.tests compares `--values` with the model, on generated values and on slips at each
+byte of a message, and compares the lines with the option and without it.
 test/large.py checks all of the built program's output, on inputs of up to 340 MB.
