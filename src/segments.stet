@@ -33,7 +33,6 @@ pub type Segment {
   component_count: ValueCount?,  // none unless its components are to be kept
   escape_at: Size? = none,       // the offset of the last byte, if it escapes the next
 }
-  claim @next.component >= 1
 
 // Starts a segment at offset `start` of the input. This only looks ahead at `head`, which has at
 // least `head_size` bytes unless the input ends sooner, so pass those bytes to `scan` as well.
@@ -330,7 +329,7 @@ inline fn Segment.locate_component(edit self, separator: Class) {
   if @next.element > 1 { return }
   if @next.element == 0 {
     @values[0].start = faults.offset_after(@next.byte, Int(separator == :element))
-  } else if @next.component < count {
+  } else if 1 <= @next.component < count {
     @values[@next.component].start = faults.offset_after(@next.byte, Int(separator == :component))
   } else if @next.component == count and separator == :component {
     @extra_at = @next.byte
@@ -340,7 +339,7 @@ inline fn Segment.locate_component(edit self, separator: Class) {
 // A longer component loses its end, but what's kept is still too long to be a good value.
 fn Segment.keep_in_component(edit self, byte: u8) {
   count = @component_count else return
-  if @next.element != 1 or @next.component > count { return }
+  if @next.element != 1 or not (1 <= @next.component <= count) { return }
   index = @next.component - 1
   size = @values[index].size
   if size == max_value_size { return }
