@@ -157,11 +157,11 @@ With the option, any refusal whose `in` names a container ends with that contain
   is placed in the vessel, container and goods that the segment belongs to.
 - A message that starts with any known tag but `MSG` is refused for its missing `MSG`, at its first
   byte, even if that segment is cut short.
-- With `--values`, no accepted container weighs less than the exact sum of its goods. A refusal in a
-  container has the number from the latest `CON`, and one in the `CON` that opens it has none. Nor has a
-  refusal outside any container, or without the option.
-- These start from the components that were kept of each value. Cutting those out of a segment's bytes
-  is only tested.
+- With `--values`, no accepted container weighs less than the exact sum of its goods.
+- With `--values`, a fault in a container has the number from the latest `CON`, unless it's in the `CON`
+  that opens it. No other fault after the `MSG` has a number.
+- The proofs about values start from the components that were kept of each value. Cutting those out of a
+  segment's bytes is only tested.
 
 **Keeping messages apart**
 
@@ -189,7 +189,7 @@ All of this holds both with `--values` and without it.
 ## What's checked at run time
 
 That a batch and a segment are open whenever a segment is scanned, that the input is under 64 PiB, and
-that no count overflows.
+that no count overflows. Nor does the sum of a container's goods, which would take far more input.
 
 ## What's only tested
 
