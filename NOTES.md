@@ -1,7 +1,15 @@
 # Notes
 
 ## Open questions
-None.
+- **Is a corrected message a repeat of the faulty one just before it?** The ticket on repeats would
+  refuse it, but SPEC.md says that a fault in a properly closed message never causes the next to be
+  refused. So it's accepted, and the cargo is booked once.
+- **And if the faulty one never got its `END`?** SPEC.md doesn't cover that, so the ticket stands, and
+  the second is refused as a repeat. Neither is booked, and the sender has to use another reference or
+  batch. The other choice is to accept it too.
+- **Is the last of `A1`, a faulty `B1` and `A1` a repeat?** It would be if `B1` weren't there, so rule 3
+  now has an exception. It's accepted, since the ticket lets a reference come back, and otherwise the
+  fault in `B1` would get the next message refused.
 
 ## Rules that must always hold
 A batch here is one whose header was taken as a header. README.md says where one isn't.
@@ -10,17 +18,20 @@ A batch here is one whose header was taken as a header. README.md says where one
 2. A message is accepted only if its required segments are present and its closing count matches.
 3. A fault inside one properly closed message never causes the next to be refused. Every message
    after it gets the verdict that it would get if that one weren't there, even if it holds a `FIN` and
-   a header.
+   a header. But with `--values`, like a sound one, it lets an earlier reference come back, unless it
+   has that reference itself.
 4. Every message gets one acknowledgment, in order, and a refusal gives the fault's exact position.
 5. A batch is read with the separators that it declares, and an escaped separator is only data.
 6. No input crashes the checker or makes its memory grow, and it makes no difference in what pieces
    the input arrives.
 7. A batch that begins with a message gets the same verdicts after one that broke off between two
    segments as it gets alone.
-8. With `--values`, a message is accepted exactly when it would be without it and its own values meet
-   the rules in README.md. So no accepted container weighs less than its goods.
+8. With `--values`, a message is accepted exactly when it would be without it, its own values meet the
+   rules in README.md, and it isn't a repeat. So no accepted container weighs less than its goods.
 9. `--values` never changes where a message or a batch begins or ends, and the rules above hold with it
-   too. Without it, no value outside `MSG`, `END` and `FIN` affects any answer.
+   too. Without it, no value outside `MSG`, `END` and `FIN` affects any answer, and no message is
+   a repeat.
+10. With `--values`, two messages in a row in one batch are never both accepted with the same reference.
 
 ## Other rules that a user would notice
 - A message is properly closed if its `END` comes before another message begins. It stops at its first
@@ -45,7 +56,12 @@ A batch here is one whose header was taken as a header. README.md says where one
 - A broken batch doesn't take back the acceptance of its messages, which has already been written.
 - A batch may have no messages, but an input with no batch is a fault. A byte-order mark is reported
   as input with no header, and the batch after it is read as usual.
-- A count is decimal digits, and may have leading zeros. References needn't be unique.
+- A count is decimal digits, and may have leading zeros.
+- A message is a repeat if it has the reference of the one just before it in its batch, and that one
+  was accepted, or was a repeat too, or had a sound `MSG` and no `END`. References needn't otherwise be
+  unique.
+- A repeat whose `MSG` has an element too many is refused for that, but it's still a copy, so the next
+  is a repeat too. An `MSG` with any other fault has no reference to compare.
 - `ref=` has `%` and two hex digits in place of a space, `%`, `=` or a byte that isn't printable ASCII.
   It's left out if the `MSG` is missing or faulty.
 - Bytes above 127 are data, and aren't checked for being UTF-8.
