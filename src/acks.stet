@@ -97,6 +97,7 @@ inline fn write_problem(problem: Problem, edit out: Text) {
     :missing_segment(tag) => out.add("missing-segment expected={tag.code}")
     :wrong_count(actual) => out.add("wrong-count expected={actual}")
     :wrong_reference => out.add("wrong-reference")
+    :repeated_reference => out.add("repeated-reference")
     :bad_value => out.add("bad-value")
     :wrong_check_digit(digit) => out.add("wrong-check-digit expected={digit}")
     :same_port => out.add("same-port")

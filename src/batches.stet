@@ -5,7 +5,7 @@ must only panic explicitly
 import ./acks { Ack, BatchAck, MessageAck, send_batch, send_message }
 import ./faults { Fault, Spot }
 import ./messages { Message }
-import ./segments { Segment }
+import ./segments { Segment, Value }
 import ./syntax { Syntax }
 
 pub type Batch {
@@ -15,6 +15,8 @@ pub type Batch {
   accepted: Size = 0,
   refused: Size = 0,
   pub readonly trailer: Segment? = none,  // the latest segment, if it's a FIN
+  // with `--values`, the reference that would make the next message a repeat
+  barred: Value? = none,
 }
   claim if @message is some(open) {
     open.is_up_to_date() and open.checks_values() == @checks_values
@@ -99,10 +101,10 @@ pub fn Batch.add(edit self, segment: Segment, emit: fn(Ack)) {
   if edit @message is some(open) {
     open.add(segment)
   } else {
-    @message = Message(segment, @checks_values)
+    @message = Message(segment, @checks_values, @barred)
   }
 
-  if segment.tag == :closing { @acknowledge_message(emit) }
+  if segment.tag == :closing { @acknowledge_message(has_end: true, emit: emit) }
 }
 
 // Passes the open message as many segments as its fast path can take, and returns their size.
@@ -157,10 +159,10 @@ pub fn Batch.finish(edit self, offset: Size, emit: fn(Ack)) {
 fn Batch.abandon_message(edit self, offset: Size, emit: fn(Ack)) {
   edit open = @message else return
   open.interrupt(offset)
-  @acknowledge_message(emit)
+  @acknowledge_message(has_end: false, emit: emit)
 }
 
-fn Batch.acknowledge_message(edit self, emit: fn(Ack)) {
+fn Batch.acknowledge_message(edit self, has_end: Bool, emit: fn(Ack)) {
   require @message is some(open) and open.has_verdict()
 
   message = @message else never
@@ -168,5 +170,12 @@ fn Batch.acknowledge_message(edit self, emit: fn(Ack)) {
   if verdict is :refused(_) { @refused += 1 } else { @accepted += 1 }
   number = @accepted + @refused
   send_message(MessageAck { batch: @number, number, reference: message.reference, verdict }, emit)
+
+  // A repeat leaves its reference barred. Any other properly closed message that's refused bars
+  // none, since its fault mustn't get the next one refused.
+  if @checks_values and not message.is_repeat {
+    @barred = if has_end and verdict is :refused(_) { none } else { message.reference }
+  }
+
   @message = none
 }

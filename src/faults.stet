@@ -15,6 +15,7 @@ pub type Problem =
   | wrong_count(Int)        // it holds the right count
   | wrong_reference         // a message's closing segment doesn't repeat its reference
   // The rest are only found with `--values`.
+  | repeated_reference      // the message before it has the same one
   | bad_value
   | wrong_check_digit(Int)  // it holds the right digit
   | same_port

@@ -260,3 +260,117 @@ test "a message that breaks off names its container, unless it's in the CON" wit
     """
   expect_run("--values", input, CommandResult { exit_code: 1, stdout })
 }
+
+// A message whose values meet the rules.
+fn manifest(reference: Str) -> Text {
+  "MSG+{reference}'DAT+20270107'VSL+9321483'POL+ESALG'POD+MAPTM'CON+CSQU3054383'WGT+2200:KG'"
+    + "END+8+{reference}'"
+}
+
+fn manifests(references: [Str]) -> Text {
+  references.map(reference => manifest(reference)).join("")
+}
+
+test "a message with the reference of the one before it is refused" with scenarios {
+  input = "CMF?:+'{manifests(["A1", "A1", "A2"])}FIN+3'"
+  stdout = """
+    accepted message=1.1 ref=A1 vessels=1 containers=1 goods=0
+    refused message=1.2 ref=A1 problem=repeated-reference byte=100 segment=1 element=1 component=1
+    accepted message=1.3 ref=A2 vessels=1 containers=1 goods=0
+    closed batch=1 accepted=2 refused=1
+
+    """
+  expect_run("--values", input, CommandResult { exit_code: 1, stdout })
+}
+
+test "without the option, a message may be sent twice" with scenarios {
+  input = "CMF?:+'{manifests(["A1", "A1", "A2"])}FIN+3'"
+  stdout = """
+    accepted message=1.1 ref=A1 vessels=1 containers=1 goods=0
+    accepted message=1.2 ref=A1 vessels=1 containers=1 goods=0
+    accepted message=1.3 ref=A2 vessels=1 containers=1 goods=0
+    closed batch=1 accepted=3 refused=0
+
+    """
+  expect_run("", input, CommandResult { exit_code: 0, stdout })
+}
+
+test "a reference may come back later, and a third copy in a row is refused too" with scenarios {
+  unlike = manifest("A1").replace("20270107", "20270108").replace("CSQU3054383", "ATLU1234561")
+  input = "CMF?:+'{manifests(["A1", "A2", "A1"])}{unlike}{manifest("A1")}FIN+5'"
+  stdout = """
+    accepted message=1.1 ref=A1 vessels=1 containers=1 goods=0
+    accepted message=1.2 ref=A2 vessels=1 containers=1 goods=0
+    accepted message=1.3 ref=A1 vessels=1 containers=1 goods=0
+    refused message=1.4 ref=A1 problem=repeated-reference byte=278 segment=1 element=1 component=1
+    refused message=1.5 ref=A1 problem=repeated-reference byte=367 segment=1 element=1 component=1
+    closed batch=1 accepted=3 refused=2
+
+    """
+  expect_run("--values", input, CommandResult { exit_code: 1, stdout })
+}
+
+test "references are compared byte for byte, without escape characters" with scenarios {
+  long = "R".repeat(34)
+  input = "CMF?:+'"
+    + manifests(["A1", "a1", "a", "a1", "{long}1", "{long}2", "{long}2", "?+7 ??", "?+7 ??"])
+    + "FIN+9'"
+  stdout = """
+    accepted message=1.1 ref=A1 vessels=1 containers=1 goods=0
+    accepted message=1.2 ref=a1 vessels=1 containers=1 goods=0
+    accepted message=1.3 ref=a vessels=1 containers=1 goods=0
+    accepted message=1.4 ref=a1 vessels=1 containers=1 goods=0
+    accepted message=1.5 ref=RRRRRRRRRRRRRRRRRRRRRRRRRRRRRRRRRR1 vessels=1 containers=1 goods=0
+    accepted message=1.6 ref=RRRRRRRRRRRRRRRRRRRRRRRRRRRRRRRRRR2 vessels=1 containers=1 goods=0
+    refused message=1.7 ref=RRRRRRRRRRRRRRRRRRRRRRRRRRRRRRRRRR2 problem=repeated-reference byte=675 segment=1 element=1 component=1
+    accepted message=1.8 ref=+7%20? vessels=1 containers=1 goods=0
+    refused message=1.9 ref=+7%20? problem=repeated-reference byte=927 segment=1 element=1 component=1
+    closed batch=1 accepted=7 refused=2
+
+    """
+  expect_run("--values", input, CommandResult { exit_code: 1, stdout })
+}
+
+test "a repeat comes after any other fault in its MSG, and before any later one" with scenarios {
+  late_faults = manifest("A1").replace("20270107", "20271345").replace("END+8", "END+9")
+  early_fault = manifest("A2").replace("MSG+A2", "MSG+A2+X")
+  input = "CMF?:+'{manifest("A1")}{late_faults}{manifest("A2")}{early_fault}FIN+4'"
+  stdout = """
+    accepted message=1.1 ref=A1 vessels=1 containers=1 goods=0
+    refused message=1.2 ref=A1 problem=repeated-reference byte=100 segment=1 element=1 component=1
+    accepted message=1.3 ref=A2 vessels=1 containers=1 goods=0
+    refused message=1.4 problem=extra-value byte=280 segment=1 element=2 component=1
+    closed batch=1 accepted=2 refused=2
+
+    """
+  expect_run("--values", input, CommandResult { exit_code: 1, stdout })
+}
+
+test "a reference may come back at the start of the next batch" with scenarios {
+  other = manifest("A1").replace(":", "^").replace("+", "|").replace("'", "~")
+  input = "CMF?:+'{manifest("A1")}FIN+1'CMF\\^|~{other}CMF?:+'{manifests(["A1", "A1"])}FIN+2'"
+  stdout = """
+    accepted message=1.1 ref=A1 vessels=1 containers=1 goods=0
+    closed batch=1 accepted=1 refused=0
+    accepted message=2.1 ref=A1 vessels=1 containers=1 goods=0
+    broken batch=2 accepted=1 refused=0 problem=missing-segment expected=FIN byte=198 element=0 component=1
+    accepted message=3.1 ref=A1 vessels=1 containers=1 goods=0
+    refused message=3.2 ref=A1 problem=repeated-reference byte=298 segment=1 element=1 component=1
+    closed batch=3 accepted=1 refused=1
+
+    """
+  expect_run("--values", input, CommandResult { exit_code: 1, stdout })
+}
+
+test "a repeat with no END is still a repeat, unless its MSG is cut short" with scenarios {
+  input = "CMF?:+'{manifest("A1")}MSG+A1'DAT+20270107'{manifest("A2")}MSG+A2"
+  stdout = """
+    accepted message=1.1 ref=A1 vessels=1 containers=1 goods=0
+    refused message=1.2 ref=A1 problem=repeated-reference byte=100 segment=1 element=1 component=1
+    accepted message=1.3 ref=A2 vessels=1 containers=1 goods=0
+    refused message=1.4 problem=cut-short byte=211 segment=1 element=1 component=1
+    broken batch=1 accepted=2 refused=2 problem=missing-segment expected=FIN byte=211 element=0 component=1
+
+    """
+  expect_run("--values", input, CommandResult { exit_code: 1, stdout })
+}

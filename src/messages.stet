@@ -1,4 +1,4 @@
-// Judges one message. It starts from nothing, so no other message can affect its verdict.
+// Judges one message. All that it's told of other messages is a reference that it mustn't repeat.
 
 must only panic explicitly
 
@@ -24,6 +24,7 @@ pub data Finding {
 
 pub type Message {
   pub readonly reference: Value? = none,  // none if its opening segment is missing or damaged
+  pub readonly is_repeat: Bool,           // even if another fault in that segment comes first
   walk: Walk,
   ledger: Ledger?,             // none without `--values`
   is_slow: [Bool; tag_count],  // for each tag, whether the fast path has to leave it
@@ -101,7 +102,7 @@ fn slow_tags(checks_values: Bool) -> [Bool; tag_count] {
 }
 
 // Starts a message with its first segment, which ought to be an opening one.
-pub fn Message.new(first: Segment, checks_values: Bool) -> Message {
+pub fn Message.new(first: Segment, checks_values: Bool, barred: Value? = none) -> Message {
   claim not result.is_closed and result.segment_count == 1
   claim result.is_up_to_date() and result.tags == [tag_if_flawless(first)]
   claim result.checks_values() == checks_values and result.entries.is_empty()
@@ -113,6 +114,7 @@ pub fn Message.new(first: Segment, checks_values: Bool) -> Message {
   }
 
   var message = Message {
+    is_repeat: barred is some(reference) and opens_with(first, reference),
     walk: Walk(),
     ledger: if checks_values { Ledger() } else { none },
     is_slow: if checks_values { slow_with_values } else { slow_without_values },
@@ -125,9 +127,19 @@ pub fn Message.new(first: Segment, checks_values: Bool) -> Message {
     message.refuse(fault)
   } else {
     message.reference = first.values[0]
+    if message.is_repeat {
+      spot = Spot { byte: first.values[0].start, element: 1 }
+      message.refuse(Fault { problem: :repeated_reference, spot })
+    }
   }
 
   message
+}
+
+// Whether it's an MSG with this reference. A fault in a later element leaves the reference whole.
+fn opens_with(first: Segment, reference: Value) -> Bool {
+  if first.flaw() is some(fault) and fault.spot.element <= 1 { return false }
+  first.tag == :opening and first.values[0].bytes() == reference.bytes()
 }
 
 // Adds any segment after the first, up to and including the closing one.

@@ -324,7 +324,7 @@ fn Descent.take_loop(edit self, parts: [Part], outer: [Part], path: [Text]) fail
 }
 
 // Returns the totals of a message that's accepted.
-fn judge(segments: [Segment], end: Int, values: Bool) -> Text {
+fn judge(segments: [Segment], end: Int, values: Bool, repeats: Bool) -> Text {
   var descent = Descent { segments, at: 0, end, values }
   first = segments[0]
   if first.tag != "MSG" and not (first.tag == "" and first.is_cut) {
@@ -332,6 +332,11 @@ fn judge(segments: [Segment], end: Int, values: Bool) -> Text {
   }
 
   if first.flaw is some(flaw) { fail descent.refusal(flaw, []) }
+  if values and repeats {
+    repeat = Flaw { problem: "repeated-reference", byte: first.elements[1].start, element: 1 }
+    fail descent.refusal(repeat, [])
+  }
+
   descent.at = 1
   descent.look(message_parts(), [])
   descent.take_loop(message_parts(), [], [])
@@ -349,7 +354,43 @@ fn judge(segments: [Segment], end: Int, values: Bool) -> Text {
   " vessels={totals[0]} containers={totals[1]} goods={totals[2]}"
 }
 
-fn message_line(name: Str, segments: [Segment], end: Int, values: Bool) -> Text {
+// A message that has been judged.
+data Answered { segments: List<Segment>, line: Text }
+
+// The reference in a message's MSG, unless there's a fault in it or before it.
+fn reference_of(segments: [Segment]) -> List<u8>? {
+  first = segments[0]
+  if first.tag != "MSG" or (first.flaw?.element else 2) < 2 { return none }
+  first.elements[1].value
+}
+
+// Whether a message repeats one of those with its reference that come straight before it.
+fn is_repeat(earlier: [Answered], segments: [Segment]) -> Bool {
+  reference = reference_of(segments) else return false
+  for message in reverse earlier {
+    if reference_of(message.segments) != reference { return false }
+    if message.line.starts_with("accepted") { return true }
+    if message.segments[0].flaw is none and message.segments.last()?.tag != "END" { return true }
+  }
+
+  false
+}
+
+fn answer(
+  batch: Int,
+  earlier: [Answered],
+  segments: [Segment],
+  end: Int,
+  values: Bool,
+) -> Answered {
+  name = "{batch}.{earlier.size + 1}"
+  Answered {
+    segments,
+    line: message_line(name, segments, end, values, is_repeat(earlier, segments)),
+  }
+}
+
+fn message_line(name: Str, segments: [Segment], end: Int, values: Bool, repeats: Bool) -> Text {
   var label = "message={name}"
   if segments[0].tag == "MSG" and segments[0].flaw is none {
     label += " ref="
@@ -364,7 +405,10 @@ fn message_line(name: Str, segments: [Segment], end: Int, values: Bool) -> Text 
         .join("")
   }
 
-  totals = judge(segments, end, values) catch refused { return "refused {label}{refused.text}" }
+  totals = judge(segments, end, values, repeats) catch refused {
+    return "refused {label}{refused.text}"
+  }
+
   "accepted {label}{totals}"
 }
 
@@ -386,7 +430,7 @@ fn after_blanks(input: [u8], from: Int) -> Int {
 // Reads the batch whose header is at `at`, and moves `at` to its end.
 fn batch_lines(input: [u8], edit at: Int, number: Int, values: Bool) -> List<Text> {
   declared = input[at + 3..at + 7]
-  var lines = List<Text>(), open = List<Segment>(), trailer: Segment? = none
+  var answered = List<Answered>(), open = List<Segment>(), trailer: Segment? = none
   at = after_blanks(input, at + 7)
   while at < input.size {
     if is_header(input[at..]) {
@@ -408,21 +452,20 @@ fn batch_lines(input: [u8], edit at: Int, number: Int, values: Bool) -> List<Tex
     if segment.tag == "FIN" and open.is_empty() { break }
 
     if segment.tag == "MSG" and not open.is_empty() {
-      lines.push(message_line("{number}.{lines.size + 1}", open, segment.start(), values))
+      answered.push(answer(number, answered, open, segment.start(), values))
       open.clear()
     }
 
     open.push(segment)
     if segment.tag == "END" {
-      lines.push(message_line("{number}.{lines.size + 1}", open, at, values))
+      answered.push(answer(number, answered, open, at, values))
       open.clear()
     }
   }
 
-  if not open.is_empty() {
-    lines.push(message_line("{number}.{lines.size + 1}", open, at, values))
-  }
+  if not open.is_empty() { answered.push(answer(number, answered, open, at, values)) }
 
+  lines = answered.map(message => message.line)
   accepted = lines.count(line => line.starts_with("accepted"))
   summary = "batch={number} accepted={accepted} refused={lines.size - accepted}"
   fault = if trailer is some(closing) {
