@@ -14,6 +14,11 @@ pub fn check_in_pieces(input: [u8], piece_size: Int, values: Bool = false) -> Li
   out.lines().map(line => "{line}")
 }
 
+// The value that a line gives for this name.
+pub fn field(line: Str, name: Str) -> Str? {
+  line.words().filter_map(word => word.strip_prefix("{name}=")).first()
+}
+
 // Checks input both whole and a byte at a time, which has to give the same lines.
 pub fn check(input: [u8], values: Bool = false) -> List<Text> {
   lines = check_in_pieces(input, input.size, values)

@@ -1,9 +1,14 @@
 // Makes random batches with no fault, and damages them. With `has_values`, most of their values
-// meet the rules of `--values` too, and the rest come close.
+// meet the rules of `--values` too, and the rest come close. Some references are then repeats.
 import random
 import ./model
 
-pub type Maker { rng: random.Rng, declared: List<u8>, has_values: Bool }
+pub type Maker {
+  rng: random.Rng,
+  declared: List<u8>,
+  has_values: Bool,
+  last_reference: List<u8>? = none,  // since the last header
+}
 
 pub fn Maker.new(seed: u32, has_values: Bool = false) -> Maker {
   Maker { rng: random.new(seed), declared: copy "?:+'".bytes, has_values }
@@ -64,11 +69,14 @@ pub fn Maker.header(edit self) -> List<u8> {
   var choices = copy "?:+'.|~\\%\n\r\t".bytes + [0, 29, 127]
   @rng.shuffle(edit choices)
   @declared = copy choices[..4]
+  @last_reference = none
   concat(["CMF", @declared])
 }
 
 pub fn Maker.message(edit self) -> List<u8> {
-  reference = @value(1 + @rng.below(35))
+  var reference = @value(1 + @rng.below(35))
+  if @has_values and @last_reference is some(last) and @rng.below(4) == 0 { reference = last }
+  @last_reference = reference
   body = @body()
   closing = @segment("END", [copy "{body.size + 2}".bytes, reference])
   concat([@segment("MSG", [reference]), body.join(""), closing])

@@ -1,5 +1,5 @@
 // What `--values` changes and what it leaves alone, on whole inputs.
-import ./helpers { check, check_in_pieces }
+import ./helpers { check, check_in_pieces, field }
 import ./maker { Maker }
 import ./model
 
@@ -39,11 +39,7 @@ test "a message that breaks off anywhere is judged as the model does, whatever c
 // The rest don't compare with the model.
 
 const value_problems = "missing-value bad-value extra-value wrong-check-digit same-port "
-  + "weight-out-of-range gross-under-net"
-
-fn field(line: Str, name: Str) -> Str? {
-  line.words().filter_map(word => word.strip_prefix("{name}=")).first()
-}
+  + "weight-out-of-range gross-under-net repeated-reference"
 
 fn count_in(line: Str, name: Str) -> Int { field(line, name)?.to_int() else panic("no {name}") }
 
@@ -87,8 +83,14 @@ test "no port, weight or container is carried into the next message or batch" (s
   start = maker.header()
   first = maker.message()
   next = maker.message()
-  expect last_verdict(concat([start, first, next]))
-    == last_verdict(concat([start, " ".repeat(first.size), next]))
+  before = last_verdict(concat([start, first]))
+  after = last_verdict(concat([start, first, next]))
+  alone = last_verdict(concat([start, " ".repeat(first.size), next]))
+  if before.starts_with("accepted") and field(before, "ref") == field(alone, "ref") {
+    expect field(after, "problem") == "repeated-reference"
+  } else {
+    expect after == alone
+  }
 
   broken = maker.broken_batch()
   batch = concat([maker.header(), maker.message()])

@@ -1,0 +1,100 @@
+// Which messages `--values` refuses as repeats, where faulty ones come among them.
+import ./helpers { check, field }
+import ./model
+
+const header = "CMF?:+'"
+const body = "DAT+20270107'VSL+9321483'POL+ESALG'POD+MAPTM'CON+CSQU3054383'WGT+2200:KG'"
+
+const a = "MSG+A'{body}END+8+A'"
+const b = a.replace("+A'", "+B'")
+const unclosed_a = "MSG+A'{body}"
+const a_with_extra = a.replace("MSG+A", "MSG+A+X")
+
+// Each of these is properly closed.
+const faulty_as: List<Text> = [
+  a.replace("20270107", "20271345"),
+  a.replace("POL", "XYZ"),
+  a.replace("DAT", "FIN+1'CMF!^|~'DAT"),
+  a.replace("END+8", "END+9"),
+  a.replace("8+A", "8+B"),
+  a_with_extra,
+]
+
+// So is each of these, but none has a reference to compare.
+const nameless: List<Text> = [
+  a.replace("MSG", "MSX"),
+  a.replace("MSG+A", "MSG+A:"),
+  a.replace("MSG+A", "MSG+?A"),
+  a.replace("MSG+A", "MSG+A\0"),
+]
+
+const repeat = "repeated-reference"
+
+fn message_lines(messages: Str) -> List<Text> {
+  check(header + messages, values: true).filter(line => line.contains(" message="))
+}
+
+// Each message's problem, or else "accepted".
+fn verdicts(messages: Str) -> List<Text> {
+  message_lines(messages).map(line => "{field(line, "problem") else "accepted"}")
+}
+
+test "a corrected message is accepted after its faulty, properly closed copy, but only once" {
+  faulty = each(faulty_as + nameless)
+  [own] = verdicts(faulty) else panic("one message gets one line")
+  expect own != "accepted"
+  expect verdicts("{faulty}{faulty}{a}{a}") == [own, own, "accepted", repeat]
+}
+
+test "a faulty copy doesn't let a third one through" {
+  faulty = each(faulty_as)
+  expect verdicts("{a}{faulty}{a}")
+    == ["accepted", if faulty == a_with_extra { "extra-value" } else { repeat }, repeat]
+}
+
+test "a fault in the message between doesn't stop a reference from coming back" {
+  between = each(faulty_as.map(faulty => faulty.replace("MSG+A", "MSG+C")) + nameless)
+  expect verdicts("{a}{between}{a}")[2..] == ["accepted"]
+}
+
+test "a message that never got its END makes the next a repeat, unless its MSG was faulty" {
+  expect verdicts("{unclosed_a}{each("", "FIN+1'")}{a}{a}{b}")
+    == ["missing-segment", repeat, repeat, "accepted"]
+  expect verdicts("MSG+A+X'{a}") == ["extra-value", "accepted"]
+}
+
+test "a header in a message forgets the reference only if it starts a batch" {
+  expect verdicts("{a}MSG+A'{header}\n{a}") == ["accepted", repeat, "accepted"]
+  expect verdicts("{a}MSG+A'{header}\n'END'{a}") == ["accepted", repeat, repeat]
+}
+
+const parts = [a, b, unclosed_a, "MSG+B'", "END'", "FIN+1'{header}"] + faulty_as + nameless
+
+test "any three messages are judged as the model does, and none is accepted twice in a row" {
+  set_time_limit(120s)
+  start = each(parts) + each(parts)
+  for last in parts {
+    input = "{header}{start}{last}{a}"
+    lines = check(input, values: true)
+    expect lines == model.expected_lines(input, values: true)
+
+    // This doesn't rely on the model.
+    for at in 1..lines.size {
+      if lines[at - 1].starts_with("accepted") and lines[at].starts_with("accepted") {
+        expect field(lines[at - 1], "ref") != field(lines[at], "ref")
+      }
+    }
+  }
+}
+
+// Rule 3 in NOTES.md, without the model.
+test "what follows a faulty copy is judged as if it weren't there" {
+  set_time_limit(120s)
+  before = each("", a, unclosed_a + a, faulty_as[0])
+  faulty = each(faulty_as)
+  for next in parts {
+    after = "{next}{a}"
+    rest = verdicts("{before}{faulty}{after}")[verdicts(before).size + 1..]
+    expect verdicts("{before}{after}") == verdicts(before) + rest
+  }
+}
