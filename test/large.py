@@ -132,3 +132,22 @@ check(
     exit_code=1,
     options=["--values"],
 )
+
+n = 1_000_000
+reference = "R" * 35
+manifest = (VALUED + b"WGT+1:T'END+8+A'").replace(b"+A'", b"+%s'" % reference.encode())
+check(
+    "a million copies of a message with the longest reference",
+    [[HEADER], repeated(manifest, n), [b"FIN+%d'" % n]],
+    itertools.chain(
+        [f"accepted message=1.1 ref={reference} vessels=1 containers=1 goods=0"],
+        (
+            f"refused message=1.{i + 1} ref={reference} problem=repeated-reference byte={11 + len(manifest) * i}"
+            " segment=1 element=1 component=1"
+            for i in range(1, n)
+        ),
+        [f"closed batch=1 accepted=1 refused={n - 1}"],
+    ),
+    exit_code=1,
+    options=["--values"],
+)

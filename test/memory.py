@@ -74,7 +74,9 @@ check("no header", b"", b"CMF?:", 10, 1)
 
 values = ["--values"]
 container = b"MSG+A'DAT+20270107'VSL+9321483'POL+ESALG'POD+MAPTM'CON+CSQU3054383'"
-check("messages with values", HEADER, container + b"WGT+1:T'END+8+A'", 2, 2_000_001, options=values)
+message = container + b"WGT+1:T'END+8+A'"
+check("messages with values", HEADER, message + message.replace(b"+A'", b"+B'"), 1, 2_000_001, options=values)
+check("repeats", HEADER, message, 2, 2_000_001, options=values)
 check("goods in one container", HEADER + container, b"GDS'WGT+100:T'", 10, 2, options=values)
 check("one long amount", HEADER + container + b"WGT+", b"11111", 10, 2, options=values)
 check("one value of many components", HEADER + container + b"WGT+", b"1:T::", 10, 2, options=values)
