@@ -17,9 +17,17 @@ pub type Batch {
   pub readonly trailer: Segment? = none,  // the latest segment, if it's a FIN
   // with `--values`, the reference that would make the next message a repeat
   barred: Value? = none,
+  latest: ProofOnly<MessageAck?> = proof_only(none),  // the last acknowledgment that was sent
 }
   claim if @message is some(open) {
     open.is_up_to_date() and open.checks_values() == @checks_values
+  }
+  claim if not @checks_values { @barred is none and @message?.is_repeat != true }
+  claim if @message is some(open) and open.reference is some(reference) {
+    open.is_repeat == (@barred is some(barred) and barred.bytes() == reference.bytes())
+  }
+  claim if @checks_values and @latest is some(ack) and ack.verdict is :accepted(_, _, _) {
+    @barred == ack.reference
   }
   claim every method {
     @number == old @number and @checks_values == old @checks_values
@@ -29,18 +37,20 @@ pub type Batch {
 pub spec fn Batch.answered(self) -> Int { @accepted + @refused }
 pub spec fn Batch.begun(self) -> Int { @answered() + Int(@message is not none) }
 
-// Whether all that it holds is its number, the option and its counts.
+// Whether all that it holds is its number, the option, its counts and the barred reference.
 pub spec fn Batch.is_between_messages(self) -> Bool {
   self == Batch {
     number: @number,
     checks_values: @checks_values,
     accepted: @accepted,
     refused: @refused,
+    barred: @barred,
+    latest: @latest,
   }
 }
 
 pub fn Batch.new(number: Int, checks_values: Bool) -> Batch {
-  claim result.checks_values == checks_values
+  claim result.checks_values == checks_values and result.barred is none
   claim result.number == number and result.begun() == 0 and result.is_between_messages()
 
   Batch { number, checks_values }
@@ -50,8 +60,9 @@ pub fn Batch.new(number: Int, checks_values: Bool) -> Batch {
 pub fn Batch.is_closed(self) -> Bool { @message is none and @trailer is not none }
 
 pub fn Batch.add(edit self, segment: Segment, emit: fn(Ack)) {
-  // Whatever came before, an MSG starts a message afresh and an END leaves nothing of it behind.
-  claim if segment.tag == :opening { @message == Message(segment, @checks_values) }
+  // Whatever came before, an MSG starts a message afresh and an END leaves nothing of it behind,
+  // but for the barred reference.
+  claim if segment.tag == :opening { @message == Message(segment, @checks_values, @barred) }
   claim if segment.tag == :closing { @is_between_messages() }
   claim @trailer == if segment.tag == :batch_end { segment } else { none }
 
@@ -62,6 +73,7 @@ pub fn Batch.add(edit self, segment: Segment, emit: fn(Ack)) {
   claim if old @message is some(open) and segment.tag is not some(:opening | :closing) {
     @message is some(now)
       and now.reference == open.reference
+      and now.is_repeat == open.is_repeat
       and now.entries == open.entries_with(segment)
       and now.tags
         == open.tags
@@ -76,15 +88,51 @@ pub fn Batch.add(edit self, segment: Segment, emit: fn(Ack)) {
       and ack.reference == (old @message)?.reference
   }
 
-  // It's accepted exactly when its own segments are sound, whatever other messages held.
-  spec is_sound = old @message is some(open) and open.is_sound_with(segment)
-  claim before send_message(ack, _) { (ack.verdict is :accepted(_, _, _)) == is_sound }
-  claim @accepted == old @accepted + Int(is_sound)
+  // It's accepted exactly when its own segments are sound and it isn't a repeat.
+  spec is_good = old @message is some(open) and open.is_sound_with(segment) and not open.is_repeat
+  claim before send_message(ack, _) { (ack.verdict is :accepted(_, _, _)) == is_good }
+  claim @accepted == old @accepted + Int(is_good)
   claim before send_message(ack, _) {
     if ack.verdict is :accepted(vessels, containers, goods) and old @message is some(open) {
       vessels == open.tags.count_of(:vessel)
         and containers == open.tags.count_of(:container)
         and goods == open.tags.count_of(:goods)
+    }
+  }
+
+  // With `--values`, a message bars its reference if it's accepted or the next MSG breaks it off. A
+  // repeat changes nothing, and any other message that ends lifts the bar.
+  claim @barred
+    == if not @checks_values or segment.tag is not some(:opening | :closing) {
+      old @barred
+    } else if old @message is some(open) {
+      if open.is_repeat {
+        old @barred
+      } else if is_good or segment.tag == :opening {
+        open.reference
+      } else {
+        none
+      }
+    } else if segment.tag == :opening {
+      old @barred
+    } else {
+      none
+    }
+
+  // A properly closed message that's refused bars nothing new, so its fault can't refuse the next.
+  claim if segment.tag == :closing and @accepted == old @accepted {
+    @barred is none or @barred == old @barred
+  }
+
+  // With `--values`, two messages in a row are never both accepted with the same reference.
+  claim if send_message.calls.size == 0 { @latest == old @latest }
+  claim every send_message(ack, _) returned _ { @latest == ack }
+  claim before send_message(ack, _) {
+    if old @checks_values
+        and old @latest is some(previous)
+        and previous.verdict is :accepted(_, _, _)
+        and ack.verdict is :accepted(_, _, _) {
+      ack.reference is some(reference) and previous.reference?.bytes() != reference.bytes()
     }
   }
 
@@ -169,7 +217,9 @@ fn Batch.acknowledge_message(edit self, has_end: Bool, emit: fn(Ack)) {
   verdict = message.verdict()
   if verdict is :refused(_) { @refused += 1 } else { @accepted += 1 }
   number = @accepted + @refused
-  send_message(MessageAck { batch: @number, number, reference: message.reference, verdict }, emit)
+  ack = MessageAck { batch: @number, number, reference: message.reference, verdict }
+  send_message(ack, emit)
+  @latest = proof_only(ack)
 
   // A repeat leaves its reference barred. Any other properly closed message that's refused bars
   // none, since its fault mustn't get the next one refused.

@@ -168,7 +168,8 @@ fn Checker.advance(edit self, rest: [u8], is_last: Bool, emit: fn(Ack)) -> Size?
     @reading is some(now) and now.syntax == was.syntax
   }
 
-  // A properly closed message leaves nothing behind but the counts, whatever faults it had.
+  // A properly closed message leaves nothing behind but the counts and the barred reference,
+  // whatever faults it had.
   claim if old @reading is some(was) and was.closing_end(rest) is some(end) {
     result == end and @is_between_messages(was.syntax)
   }
@@ -254,7 +255,8 @@ spec fn starts_with_tag(bytes: [u8], code: Str, separators: Syntax) -> Bool {
     and separators.class_of(bytes[3]) is :element | :terminator
 }
 
-// Whether a batch with these separators is open, and holds nothing but its number and its counts.
+// Whether a batch with these separators is open, and holds nothing but its number, its counts and
+// the barred reference.
 spec fn Checker.is_between_messages(self, separators: Syntax) -> Bool {
   @reading is some(reading)
     and reading == Reading { syntax: separators, batch: reading.batch }

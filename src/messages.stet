@@ -41,7 +41,9 @@ pub type Message {
     if (old self).is_up_to_date() { @is_up_to_date() }
   }
   claim every method {
-    @reference == old @reference and @checks_values() == (old self).checks_values()
+    @reference == old @reference
+      and @is_repeat == old @is_repeat
+      and @checks_values() == (old self).checks_values()
   }
 
 pub spec fn Message.checks_values(self) -> Bool { @ledger is not none }
@@ -73,6 +75,7 @@ pub spec fn Message.is_up_to_date(self) -> Bool {
   @segment_count == @tags.size > 0
     and if @finding is none {
       stage == @walk.stage()
+        and not @is_repeat
         and @is_closed == (stage == :closing)
         and @walk.total(:vessel) == @tags.count_of(:vessel)
         and @walk.total(:container) == @tags.count_of(:container)
@@ -84,7 +87,9 @@ pub spec fn Message.is_up_to_date(self) -> Bool {
           true
         }
     } else {
-      stage is none | some(:closing) or (@checks_values() and not rules.are_met(@entries))
+      stage is none | some(:closing)
+        or @is_repeat
+        or (@checks_values() and not rules.are_met(@entries))
     }
 }
 
@@ -101,7 +106,8 @@ fn slow_tags(checks_values: Bool) -> [Bool; tag_count] {
   is_slow
 }
 
-// Starts a message with its first segment, which ought to be an opening one.
+// Starts a message with its first segment, which ought to be an opening one. It's a repeat if it
+// has the `barred` reference.
 pub fn Message.new(first: Segment, checks_values: Bool, barred: Value? = none) -> Message {
   claim not result.is_closed and result.segment_count == 1
   claim result.is_up_to_date() and result.tags == [tag_if_flawless(first)]
@@ -111,6 +117,20 @@ pub fn Message.new(first: Segment, checks_values: Bool, barred: Value? = none) -
   // Any other tag is out of place here, which comes before whatever else is wrong with its segment.
   claim if first.tag is some(tag) and tag != :opening {
     result.finding?.fault == first.fault_at_start(:missing_segment(:opening))
+  }
+
+  // An MSG with the barred reference is refused there, unless it has a fault of its own.
+  spec is_barred = first.tag == :opening
+    and barred is some(reference)
+    and reference.bytes() == first.values[0].bytes()
+  claim result.is_repeat == (is_barred and (first.flaw()?.spot.element else 2) >= 2)
+  claim if result.is_repeat {
+    result.finding is some(finding)
+      and finding.segment == 1
+      and finding.fault == (first.flaw() else Fault {
+        problem: :repeated_reference,
+        spot: Spot { byte: first.values[0].start, element: 1, component: 1 },
+      })
   }
 
   var message = Message {
@@ -148,8 +168,10 @@ pub fn Message.add(edit self, segment: Segment) {
   claim @tags == old @tags + [tag_if_flawless(segment)]
   claim @entries == (old self).entries_with(segment)
 
-  // A sound message is accepted, and no other is.
-  claim if (old self).is_up_to_date() { @is_accepted() == (old self).is_sound_with(segment) } by {
+  // A sound message is accepted unless it's a repeat, and no other is.
+  claim if (old self).is_up_to_date() {
+    @is_accepted() == ((old self).is_sound_with(segment) and not @is_repeat)
+  } by {
     format.closing_is_in_order(@tags)
   }
 
