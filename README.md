@@ -14,8 +14,9 @@ That prints:
     accepted message=2.1 ref=CAS-77 vessels=1 containers=1 goods=0
     closed batch=2 accepted=1 refused=0
 
-With `--values` it also checks dates, vessels, ports, containers and weights, as [Values](#values) says.
-The sample's container numbers are made up, so that refuses all of its messages.
+With `--values` it also checks dates, vessels, ports, containers and weights, as [Values](#values) says,
+and refuses [a message that's sent twice in a row](#repeats). The sample's container numbers are made
+up, so the option refuses all of its messages.
 
 It exits with 0 if there's no fault, 1 if there's any, 2 for a wrong option or input that can't be read,
 and 3 if output was lost. On a 2.1 GHz core it checks 400 to 650 MB of ordinary manifests a second, and
@@ -91,6 +92,7 @@ is 1, and `element` 0 is the tag. `in` says which vessel, container and goods it
 | `wrong-count` | The closing count isn't the `expected` number. |
 | `wrong-reference` | `END` doesn't repeat the reference in `MSG`. |
 | `missing-value`, `extra-value`, `long-value` | `MSG`, `END` or `FIN` has too few values, too many, or one over 35 bytes. |
+| `repeated-reference` | With `--values`, the message is a [repeat](#repeats) of the one before it. |
 | `bad-escape` | An escape character comes before a byte that the header didn't declare. |
 | `forbidden-byte` | A segment has a control character that the header didn't declare. |
 | `cut-short` | The input ends inside a segment, or a header interrupts a `FIN`. |
@@ -130,6 +132,21 @@ Then come these, in this order, at the value's first byte:
 With the option, any refusal whose `in` names a container ends with that container's number, as in
 `con=CSQU3054383`, unless the fault is in the `CON` that opens it.
 
+## Repeats
+
+With `--values`, a message is refused if it has the same reference as the one just before it in its
+batch, and so is each further copy in a row:
+
+    refused message=1.2 ref=A1 problem=repeated-reference byte=100 segment=1 element=1 component=1
+
+Only the references in the two `MSG` segments are compared, byte for byte, without escape characters.
+The `byte` is the first of the repeat's reference, even if that's an escape character. Any other fault in
+that `MSG` comes first. A reference may come back later in the batch, or at the start of the next.
+
+A message that has its `END` and is refused for a fault of its own doesn't make the next a repeat, unless
+it was one itself. So a corrected copy may follow it straight away. One that never got its `END` does make
+the next a repeat, unless its `MSG` was faulty.
+
 ## What's proved
 
 **Reading bytes**
@@ -148,8 +165,9 @@ With the option, any refusal whose `in` names a container ends with that contain
   exactly when no loop can, or when it would leave out a required segment.
 - A message is accepted exactly when it's sound: no fault was found in a segment's bytes, its tags
   follow the format, and its `END` has the number of its segments and repeats its reference. With
-  `--values`, its values have to meet the rules too. src/format.stet and src/rules.stet state the format
-  and the rules for this proof, apart from the program's own code.
+  `--values`, its values have to meet the rules too, and it mustn't be a repeat. src/format.stet and
+  src/rules.stet state the format and the rules on values for this proof, apart from the program's own
+  code.
 - So an accepted message has its date and a vessel. Each vessel has both ports and a container, and
   each container and all goods have their own weight. Its totals are the numbers of its `VSL`, `CON`
   and `GDS` segments.
@@ -163,6 +181,14 @@ With the option, any refusal whose `in` names a container ends with that contain
 - The proofs about values start from the components that were kept of each value. Cutting those out of a
   segment's bytes is only tested.
 
+**Repeats**
+- With `--values`, two messages in a row in one batch are never both accepted with the same reference.
+- A message with a sound `MSG` is a repeat exactly when the one before it in its batch has that reference,
+  and was accepted, or was a repeat, or had a sound `MSG` and no `END`. It's refused at its `MSG`.
+- After a properly closed message that's refused, the next is only a repeat if it would be one with that
+  message left out.
+- Without the option, no message is a repeat.
+
 **Keeping messages apart**
 
 All of this holds both with `--values` and without it.
@@ -172,9 +198,9 @@ All of this holds both with `--values` and without it.
   from the header or the blanks in it.
 - Nothing else changes the separators. So they stay the same while a message is open, even if it
   holds a `FIN` and a header, unless another message begins.
-- A properly closed message, as NOTES.md defines it, leaves nothing behind but the counts and the
-  position. The next starts from nothing, with the same separators, and its own segments decide
-  whether it's accepted.
+- A properly closed message, as NOTES.md defines it, leaves nothing behind but the counts, the
+  position and, with `--values`, the reference that would be a repeat. The next starts from nothing else,
+  with the same separators, and unless it's a repeat, its own segments decide whether it's accepted.
 - Every message that begins gets one acknowledgment, with the next number, before another begins. So
   does every batch, after its messages. It's `closed` exactly when it ends with a `FIN` that has no
   fault and has the number of its messages.
@@ -202,14 +228,15 @@ that no count overflows. Nor does the sum of a container's goods, which would ta
   else counts as one, is proved only for a segment that comes in one piece and isn't an `MSG`, `END`
   or `FIN`. The rest is tested, and so are missing, extra and long values.
 - **With `--values`:** that a value's components are cut out rightly, and that one too long to keep is
-  refused. That the same input has the same messages and batches with the option as without it.
+  refused. That the same input has the same messages and batches with the option as without it. Which
+  faults in an `MSG` leave it a reference to compare, and that a repeat's `byte` is its reference's first.
 - **What a refusal says:** which fault it names, and its byte, element and component, but for a missing
   `MSG` before a known tag. So is the rest of its position, where the tag can't come next or the `MSG`
   or `END` is missing, and that the acknowledgment is given the position and container that were found.
   The `expected` digit and the `net` in a refusal are tested too.
 - **The output:** that each acknowledgment is written, its text, the `skipped` lines and the exit code.
 - **That the fast path takes ordinary segments,** and doesn't leave them all to the slow one.
-- **The built program's memory.** Where there's a /proc, test/memory.py holds its peak to 8 MB, on fifteen
+- **The built program's memory.** Where there's a /proc, test/memory.py holds its peak to 8 MB, on sixteen
   inputs of up to 380 MB.
 
 The tests compare all of the output with a separate, plain model's, on generated and damaged batches
@@ -219,5 +246,6 @@ one to be judged as if it weren't there. It tries every change of one byte in a 
 each case that NOTES.md says the rules leave out. src/handover.tests breaks a generated batch off
 between two segments or inside its `FIN`, and expects it and the next to get the lines that they get
 alone. src/option.tests compares `--values` with the model, on generated values and on slips at each
-byte of a message, and compares the lines with the option and without it.
+byte of a message, and compares the lines with the option and without it. src/repeats.tests puts
+sound, faulty and unclosed copies of a message in every order, three at a time.
 test/large.py checks all of the built program's output, on inputs of up to 340 MB.
