@@ -149,65 +149,71 @@ the next a repeat, unless its `MSG` was faulty.
 
 ## What's proved
 
+Each proof is about one layer, such as reading a segment or judging a message from its segments. That
+the layers fit together is [only tested](#whats-only-tested).
+
 **Reading bytes**
-- A header is accepted exactly when it's as described above, and the byte classes then depend on that
-  header alone.
+- A header is valid exactly when it's as described above. It alone decides which bytes are separators
+  and which are forbidden.
 - A segment has a tag exactly when it starts with those letters and then an element separator or a
-  terminator. It ends at its first terminator that isn't escaped, even by the last byte of the piece
-  of input before.
+  terminator. It ends at its first terminator that isn't escaped.
 - In an `MSG`, `END` or `FIN` with no fault, each value is its element's data, without the escape
   characters.
-- The fast path leaves a message just as scanning each segment a byte at a time would, with the same
-  count, place in the table and first fault. It may leave any segment to the slow path.
+- The fast path, which reads many bytes at once, gives a message the same count, place in the table and
+  first fault as reading a byte at a time would.
+
+Input arrives in pieces, and these proofs are about one piece. It's only tested that a segment carries on
+rightly in the next, as when a piece ends with an escape character.
 
 **Judging a message**
 - Each step through the table gives the tag to the innermost open loop that can take it. It's refused
   exactly when no loop can, or when it would leave out a required segment.
 - A message is accepted exactly when it's sound: no fault was found in a segment's bytes, its tags
   follow the format, and its `END` has the number of its segments and repeats its reference. With
-  `--values`, its values have to meet the rules too, and it mustn't be a repeat. src/format.stet and
-  src/rules.stet state the format and the rules on values for this proof, apart from the program's own
-  code.
+  `--values`, its values have to meet the rules too, and it mustn't be a repeat. For this proof, the format
+  and the rules are written out a second time, in src/format.stet and src/rules.stet.
 - So an accepted message has its date and a vessel. Each vessel has both ports and a container, and
   each container and all goods have their own weight. Its totals are the numbers of its `VSL`, `CON`
   and `GDS` segments.
-- A fault in a segment after the `MSG` has that segment's number. If its tag may come next, the fault
-  is placed in the vessel, container and goods that the segment belongs to.
+- For a fault in a segment after the `MSG`, `segment` is that segment's number. If its tag may come next,
+  `in` is the vessel, container and goods that it belongs to.
 - A message that starts with any known tag but `MSG` is refused for its missing `MSG`, at its first
   byte, even if that segment is cut short.
 - With `--values`, no accepted container weighs less than the exact sum of its goods.
-- With `--values`, a fault in a container has the number from the latest `CON`, unless it's in the `CON`
-  that opens it. No other fault after the `MSG` has a number.
-- The proofs about values start from the components that were kept of each value. Cutting those out of a
-  segment's bytes is only tested.
+- With `--values`, a fault in a container has the latest `CON`'s number as its `con`, unless the fault is in
+  the `CON` that opens the container. No other fault after the `MSG` has a `con`.
+
+The proofs about values start from each value's components. Finding those in a segment's bytes is only
+tested.
 
 **Repeats**
 - With `--values`, two messages in a row in one batch are never both accepted with the same reference.
+  A stray segment between two copies, even a lone terminator, counts as a message, so both can be accepted.
 - A message with a sound `MSG` is a repeat exactly when the one before it in its batch has that reference,
   and was accepted, or was a repeat, or had a sound `MSG` and no `END`. It's refused at its `MSG`.
-- After a properly closed message that's refused, the next is only a repeat if it would be one with that
+- After a refused message that has its `END`, the next is only a repeat if it would be one with that
   message left out.
 - Without the option, no message is a repeat.
 
 **Keeping messages apart**
 
 All of this holds both with `--values` and without it.
-- A header starts a batch between messages, or in a `FIN` there, which is scanned only as far as the
-  next byte that could begin one. At the start of a segment in a message, it starts one exactly when
-  its `MSG` follows, after any blanks. The batch before ends where the header starts, with nothing
-  from the header or the blanks in it.
-- Nothing else changes the separators. So they stay the same while a message is open, even if it
-  holds a `FIN` and a header, unless another message begins.
-- A properly closed message, as NOTES.md defines it, leaves nothing behind but the counts, the
-  position and, with `--values`, the reference that would be a repeat. The next starts from nothing else,
-  with the same separators, and unless it's a repeat, its own segments decide whether it's accepted.
-- Every message that begins gets one acknowledgment, with the next number, before another begins. So
-  does every batch, after its messages. It's `closed` exactly when it ends with a `FIN` that has no
-  fault and has the number of its messages.
+- Between messages, a header starts a batch if it's at the start of a segment or within a `FIN`. Inside a
+  message, it starts one exactly when it's at the start of a segment and its `MSG` follows, after any spaces,
+  tabs and line ends. The batch before ends just before the header.
+- Nothing else changes an open batch's separators. So if a batch lacks its `FIN`, a header straight after
+  part of another segment, or after a byte-order mark, isn't seen. Its messages can then be misjudged or
+  get no lines.
+- Once a message's `END` has been read, nothing is left of it but the counts, the position and, with
+  `--values`, the reference that would be a repeat. The next message has the same separators, and unless
+  it's a repeat, its own segments decide whether it's accepted. But an `END` whose terminator is missing or
+  escaped takes in the next `MSG`, and that message is refused.
+- Every message that's seen to begin gets one acknowledgment, with the next number, before another
+  begins. So does every batch, after its messages. A batch is `closed` exactly when it ends with a `FIN`
+  that has no fault and has the number of its messages.
 
 **Limits**
-- The checker gets to the end of each piece of input, but for at most six bytes that it takes with
-  the next. The command's loop carries over only those bytes, and empties its buffer of lines.
+- The checker finishes each piece of input. At most six unread bytes, and no lines, are kept for the next.
 - The checker allocates no memory. That's checked on the same code with its acknowledgments thrown
   away, so it leaves out reading the input and making and writing the lines.
 - No index is out of range.
@@ -219,11 +225,11 @@ that no count overflows. Nor does the sum of a container's goods, which would ta
 
 ## What's only tested
 
-- **The whole, from bytes to lines.** Each proof above is about one layer. No claim joins them into one
-  about a whole input, so it's only tested that each layer is given the right bytes, separators and
-  offset, and that it makes no difference in what pieces the input arrives. So it's also only tested
-  that a batch gets the same verdicts after one that broke off as it gets alone, and that a header which
-  starts no batch is read as any other faulty segment is.
+- **The whole, from bytes to lines.** That each layer is given the right bytes, separators, offset and
+  option, and that it makes no difference in what pieces the input arrives.
+- **From one batch to the next.** That a `FIN` outside a message ends its batch, and that skipping input
+  passes over no header. That a batch whose header is seen gets the same verdicts after one that broke off
+  as it gets alone, and that a header which starts no batch is read as any other faulty segment is.
 - **Faults in a segment's bytes.** That a forbidden byte or a bad escape is found, and that nothing
   else counts as one, is proved only for a segment that comes in one piece and isn't an `MSG`, `END`
   or `FIN`. The rest is tested, and so are missing, extra and long values.
