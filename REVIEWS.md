@@ -62,3 +62,65 @@ In a scratch copy, `stet prove` still passed when the scanner forgot an escape c
 between two pieces of input, and when skipping passed over a header. The claim about a header between
 messages leaves out one that follows stray bytes, as in the bug above. I found no claim that a `FIN`
 outside a message ends its batch.
+
+## 2027-01-07, at 9cd79ef
+
+A second review of the same code. It found no new bug, but the one above is still open, and is wider
+than it says.
+
+### Bug: a byte-order mark can hide a batch even when the batch before has its `FIN`
+
+    printf "CMF?:+'MSG+A'DAT'VSL'POL'POD'CON'WGT'END+8+A''FIN+1'" > a
+    printf '\357\273\277CMF!^|~MSG|B~DAT~VSL~POL~POD~CON~WGT~END|8|B~FIN|1~' > b
+    cat a b | tmp/main
+
+Both transfers are whole. The only slip in `a` is a doubled `'` before its `FIN`.
+
+**The right answer.** B is accepted as 2.1 and batch 2 is closed, as they are without the mark. NOTES.md
+says that the batch after a mark is read as usual.
+
+**What it did.** B and its batch get no lines, and batch 1 is said to lack its `FIN`. It exits with 1.
+
+    accepted message=1.1 ref=A vessels=1 containers=1 goods=0
+    refused message=1.2 problem=missing-segment expected=MSG byte=45 segment=1 element=0 component=1
+    broken batch=1 accepted=1 refused=1 problem=missing-segment expected=FIN byte=106 element=0 component=1
+
+The message C above, which lacks its `WGT`, is accepted after this `a` too. B is also hidden if A has
+lost its `END` and the `FIN` follows. With the same separators, the two batches are then answered as one.
+README.md warns of a mark only where a batch lacks its `FIN`, so a fix should try these inputs as well.
+
+### More gaps that could hurt, for the owner to decide
+
+I ran each of these, and none goes against README.md or NOTES.md.
+
+7. **A sender that waits for its answers can wait for ever.** If its last message lacks its `END`, as in
+   `CMF?:+'MSG+A'DAT'VSL'POL'POD'CON'WGT'FIN+1'`, neither the refusal nor the batch's line comes while the
+   pipe stays open and silent. A sound batch is answered at once.
+8. **After a last message with no `END`, small things hide the next batch, though the `FIN` came.** A Ctrl-Z
+   after the `FIN` does, and so does a slip in the next batch's first tag, such as `MSG:B`. With other
+   separators, its sound messages get no lines. After a closed batch, they're accepted in both cases.
+9. **Skipped text that looks like a header can hide the real ones.** After the line
+   `{"files":[{"type":"CMF"}],"count":1}`, two sound batches got no lines of their own, only a `cut-short`
+   and a `broken` for the false one. It exits with 1. With `EDI` in place of `CMF`, both are accepted.
+10. **A file that's overwritten in place during a run is answered as a mix of the two.** With 20,000
+    batches of one size in each, it accepted 672 from the old file and 19,328 from the new, and exited
+    with 0. A file that stays shorter does exit with 2.
+
+### What else was tried, with no bug found
+
+- NOTES.md's rules themselves, with no model, on generated batches with any separators, damage and stray
+  envelope parts. About 30,000 cases each tried rules 3, 7 and 9, and recounted a refusal's segment,
+  element and component from its `byte`. In 145,000 runs, a file's 64 KiB or 128 KiB mark was moved through
+  headers, tags and values, and no answer changed.
+- With `--values`, against Python's dates and exact fractions: every date from 1999 to 3000, real or not, the
+  check digit of every vessel, 200,000 container numbers, and 100,000 containers within a thousandth of a
+  unit of their goods' weight. Counts of 35 digits, and of 2^64 + 8.
+- Each tag after each row of the table, with its problem, `expected` and `in` read by hand.
+- The build from `stet release`, which gave the same lines for those values, and passed a shorter run of
+  the generated batches. The slowest of six large inputs ran at 37 MB a second.
+- Sockets that close or reset, signals, stopping and continuing, a slow reader, closed descriptors, low
+  limits on files and stack, standard input that's partly read, odd file names, output appended to the
+  input, mail and XML around a batch, and four runs appending to one log. Four runs that share one pipe
+  can split each other's lines.
+
+I didn't check what README.md calls proved, since the issue left that out.
