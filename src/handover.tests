@@ -1,7 +1,7 @@
 // How one batch gives way to the next. One sender's fault mustn't cost the next sender an answer.
 import ./helpers { check, check_in_pieces }
 import ./maker { Maker }
-import ./model
+import ./model { mark }
 
 const usual = "CMF?:+'"
 const good = "MSG+C'DAT'VSL'POL'POD'CON'WGT'END+8+C'"
@@ -92,11 +92,19 @@ fn without_numbers(lines: [Text]) -> List<Text> {
   })
 }
 
-// Expects each transfer to get the lines that it gets in a run of its own. This uses no model.
-fn expect_apart(first: [u8], second: [u8]) {
+// The lines that two transfers get in runs of their own.
+fn apart(first: [u8], second: [u8]) -> List<Text> {
   // Blanks stand in for the first, so that the positions in the second stay the same.
-  apart = check(first) + check(concat([" ".repeat(first.size), second]))
-  expect without_numbers(check(concat([first, second]))) == without_numbers(apart)
+  without_numbers(check(first) + check(concat([" ".repeat(first.size), second])))
+}
+
+fn together(first: [u8], second: [u8]) -> List<Text> {
+  without_numbers(check(concat([first, second])))
+}
+
+// This uses no model.
+fn expect_apart(first: [u8], second: [u8]) {
+  expect together(first, second) == apart(first, second)
 }
 
 test "a batch that breaks off between segments, and one that begins with a message, stay apart" (
@@ -150,4 +158,47 @@ test "a FIN in a message doesn't end its batch if the header after it has no MSG
   expect check("{usual}MSG+B'FIN+1'{usual}")[1..] == [
     "broken batch=1 accepted=0 refused=1 problem=missing-segment expected=FIN byte=26 element=0 component=1",
   ]
+}
+
+// Expects a mark before `second` to end the batch before it wherever `second` alone does. Anywhere
+// else it has to be read as other bytes above 127 are. This uses no model.
+fn expect_mark_harmless(first: [u8], second: [u8]) {
+  marked = concat([mark, second])
+  is_skipping = check(first).last()?.starts_with("skipped") == true
+  if not is_skipping and together(first, second) == apart(first, second) {
+    expect_apart(first, marked)
+  } else {
+    as_data = together(first, concat(["\u{fefe}", second]))
+    expect together(first, marked) == as_data.map(line => line.replace("%bb%be", "%bb%bf"))
+  }
+}
+
+test "a mark starts a batch exactly where its header would, and changes no verdict" (seed: u32) {
+  var maker = Maker(seed)
+  whole = maker.batches()
+  firsts = [whole, maker.broken_batch(), maker.unterminated_batch(), maker.damaged(whole)]
+  second = concat([maker.header(), maker.blanks(), maker.message()])
+  for first in firsts {
+    for size in [7, 9, second.size] { expect_mark_harmless(first, second[..size]) }
+  }
+}
+
+test "that holds after every byte of a batch" {
+  first = "{usual}{good}'FIN+1'{usual}MSG+B' NTE+?''{usual}END'FIN+??1' x"
+  cut = first[..each(7..=first.size)]
+  for second in [other_batch, "{usual}\r\n{good}FIN+1'", "{usual}FIN+0'"] {
+    expect_mark_harmless(cut, second)
+  }
+}
+
+test "a mark, or part of one, is judged as the model does, whatever is around it" {
+  before = each("", usual, "{usual}MSG+B'", "{usual}MSG+B'{usual}", "{usual}FIN+0", "{usual}FIN+0'")
+  for size in 1..=3 {
+    for after in ["", " ", "\n", "'", mark, "C", "CMF?:+"] {
+      for next in ["", good, other_batch] {
+        input = concat([before, mark.bytes[..size], after, next])
+        expect check(input) == model.expected_lines(input)
+      }
+    }
+  }
 }

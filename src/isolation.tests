@@ -3,6 +3,7 @@
 // every input has to give an exact answer, whether or not the rule covers it.
 import ./helpers { check }
 import ./maker { Maker }
+import ./model { mark }
 
 const usual = "CMF?:+'"
 const blanks = ascii_set(" \t\r\n")
@@ -24,7 +25,7 @@ fn verdicts(input: [u8]) -> List<Text> {
 // Where a message stops, as an offset in its own bytes.
 type Ending =
   | closed(Int)      // just after its END
-  | next_batch(Int)  // at a header that has an MSG after it
+  | next_batch(Int)  // at a header that has an MSG after it, or at its mark
   | still_open(Int)  // the bytes ran out, and this is where the last whole segment ended
 
 fn ending_of(message: [u8], header: [u8]) -> Ending {
@@ -52,7 +53,8 @@ fn is_header(bytes: [u8]) -> Bool {
     and declared.all(b => b < 128 and b != ' ' and not b.is_letter() and not b.is_digit())
 }
 
-fn is_header_and_opening(bytes: [u8]) -> Bool {
+fn is_header_and_opening(start: [u8]) -> Bool {
+  bytes = start.strip_prefix(mark) else start
   if not is_header(bytes) { return false }
   after = bytes[bytes.skip(7, blanks)..]
   after.size > 3 and after.starts_with("MSG") and bytes[5..7].has(after[3])
@@ -103,6 +105,7 @@ const hard_parts: List<Text> = [
   "'",
   "\n",
   "\0",
+  mark,
 ]
 
 test "that holds for any three stray parts of an envelope, before or inside its END" {

@@ -2,7 +2,7 @@
 import server/scenarios { CommandResult, becomes_true, run_command, start_command }
 import ./helpers { check }
 import ./maker { Maker }
-import ./model
+import ./model { mark }
 
 const sample: [u8] = embed "../samples/tangier.cmf"
 const message = "MSG+A'DAT'VSL'POL'POD'CON'WGT'END+8+A'"
@@ -375,7 +375,6 @@ test "a repeat with no END is still a repeat, unless its MSG is cut short" with 
   expect_run("--values", input, CommandResult { exit_code: 1, stdout })
 }
 
-const mark = "\u{feff}"  // a byte-order mark
 const other_batch = "CMF!^|~MSG|B~DAT~VSL~POL~POD~CON~WGT~END|8|B~FIN|1~"
 
 test "a marked transfer is read after one with no FIN" with scenarios {

@@ -216,12 +216,14 @@ fn Maker.after_terminator(self, bytes: [u8], from: Int) -> Int {
 
 fn Maker.noise(edit self) -> List<u8> {
   tags = model.codes.words().list()
-  match @rng.below(8) {
+  match @rng.below(10) {
     0 | 1 => []
     2 => [u8(@rng.below(256))]
     3 => [@pick(@declared)]
     4 => concat(["CMF", if @rng.below(2) == 0 { @declared } else { copy "+:?'".bytes }])
     5 => @segment(["MSG", "END", "FIN"][@rng.below(3)], [copy "1".bytes])
+    6 => copy model.mark.bytes[..1 + @rng.below(3)]
+    7 => concat([model.mark, "CMF", @declared])
     else => @segment(tags[@rng.below(tags.size)], [@element()])
   }
 }

@@ -421,6 +421,14 @@ fn is_header(bytes: [u8]) -> Bool {
     )
 }
 
+pub const mark = "\u{feff}"  // a byte-order mark
+
+// The input from a header on, if it starts with one, or with a mark that's straight before one.
+fn from_header(bytes: [u8]) -> [u8]? {
+  unmarked = bytes.strip_prefix(mark) else bytes
+  if is_header(unmarked) { unmarked } else { none }
+}
+
 fn after_blanks(input: [u8], from: Int) -> Int {
   var at = from
   while at < input.size and " \t\r\n".has(input[at]) { at += 1 }
@@ -433,15 +441,15 @@ fn batch_lines(input: [u8], edit at: Int, number: Int, values: Bool) -> List<Tex
   var answered = List<Answered>(), open = List<Segment>(), trailer: Segment? = none
   at = after_blanks(input, at + 7)
   while at < input.size {
-    if is_header(input[at..]) {
-      next = read_segment(input, after_blanks(input, at + 7), input[at + 3..at + 7])
+    if from_header(input[at..]) is some(rest) {
+      next = read_segment(rest, after_blanks(rest, 7), rest[3..7])
       if open.is_empty() or next.tag == "MSG" { break }
     }
 
     var segment = read_segment(input, at, declared)
     if segment.tag == "FIN" and open.is_empty() {
       for start in at..segment.end {
-        if not is_header(input[start..]) { continue }
+        if from_header(input[start..]) is none { continue }
         segment = read_segment(input[..start], at, declared)
         break
       }
