@@ -32,6 +32,7 @@ A batch here is one whose header was taken as a header. README.md says where one
    too. Without it, no value outside `MSG`, `END` and `FIN` affects any answer, and no message is
    a repeat.
 10. With `--values`, two messages in a row in one batch are never both accepted with the same reference.
+11. A byte-order mark straight before a header that starts a batch changes no message's verdict.
 
 ## Other rules that a user would notice
 - A message is properly closed if its `END` comes before another message begins. It stops at its first
@@ -54,8 +55,7 @@ A batch here is one whose header was taken as a header. README.md says where one
   `END`, which makes two refusals of one message. A header or a `FIN` that follows them, before any
   `END`, is inside that message.
 - A broken batch doesn't take back the acceptance of its messages, which has already been written.
-- A batch may have no messages, but an input with no batch is a fault. A byte-order mark is reported
-  as input with no header, and the batch after it is read as usual.
+- A batch may have no messages, but an input with no batch is a fault.
 - A count is decimal digits, and may have leading zeros.
 - A message is a repeat if it has the reference of the one just before it in its batch, and that one
   was accepted, or was a repeat too, or had a sound `MSG` and no `END`. References needn't otherwise be

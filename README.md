@@ -76,6 +76,10 @@ A batch may break off without its `FIN`. A header then starts the next one:
 
 The batch before is judged as if the input had ended just before the header.
 
+A byte-order mark (the bytes EF BB BF) straight before a header starts a batch exactly where the header
+would, standing in the mark's place. The batch before then ends just before the mark, the mark is
+`skipped`, and the new batch is read as usual. Any other mark is like any other bytes above 127.
+
 ## Acknowledgments
 
 A message is `accepted` or `refused`, and is numbered BATCH.MESSAGE. A batch is `closed`, or `broken`
@@ -200,10 +204,10 @@ tested.
 All of this holds both with `--values` and without it.
 - Between messages, a header starts a batch if it's at the start of a segment or within a `FIN`. Inside a
   message, it starts one exactly when it's at the start of a segment and its `MSG` follows, after any spaces,
-  tabs and line ends. The batch before ends just before the header.
+  tabs and line ends. A byte-order mark straight before a header counts as its start. The batch before
+  ends just before that start.
 - Nothing else changes an open batch's separators. So if a batch lacks its `FIN`, a header straight after
-  part of another segment, or after a byte-order mark, isn't seen. Its messages can then be misjudged or
-  get no lines.
+  part of another segment isn't seen. Its messages can then be misjudged or get no lines.
 - Once a message's `END` has been read, nothing is left of it but the counts, the position and, with
   `--values`, the reference that would be a repeat. The next message has the same separators, and unless
   it's a repeat, its own segments decide whether it's accepted. But an `END` whose terminator is missing or
@@ -213,7 +217,7 @@ All of this holds both with `--values` and without it.
   that has no fault and has the number of its messages.
 
 **Limits**
-- The checker finishes each piece of input. At most six unread bytes, and no lines, are kept for the next.
+- The checker finishes each piece of input. At most nine unread bytes, and no lines, are kept for the next.
 - The checker allocates no memory. That's checked on the same code with its acknowledgments thrown
   away, so it leaves out reading the input and making and writing the lines.
 - No index is out of range.
@@ -230,6 +234,7 @@ that no count overflows. Nor does the sum of a container's goods, which would ta
 - **From one batch to the next.** That a `FIN` outside a message ends its batch, and that skipping input
   passes over no header. That a batch whose header is seen gets the same verdicts after one that broke off
   as it gets alone, and that a header which starts no batch is read as any other faulty segment is.
+  That a byte-order mark before a header changes no verdict, and gets its `skipped` line.
 - **Faults in a segment's bytes.** That a forbidden byte or a bad escape is found, and that nothing
   else counts as one, is proved only for a segment that comes in one piece and isn't an `MSG`, `END`
   or `FIN`. The rest is tested, and so are missing, extra and long values.
@@ -251,7 +256,8 @@ three of a list of stray envelope parts, in a message, and expects all that foll
 one to be judged as if it weren't there. It tries every change of one byte in a small message, and has
 each case that NOTES.md says the rules leave out. src/handover.tests breaks a generated batch off
 between two segments or inside its `FIN`, and expects it and the next to get the lines that they get
-alone. src/option.tests compares `--values` with the model, on generated values and on slips at each
+alone, with a byte-order mark between them or without.
+src/option.tests compares `--values` with the model, on generated values and on slips at each
 byte of a message, and compares the lines with the option and without it. src/repeats.tests puts
 sound, faulty and unclosed copies of a message in every order, three at a time.
 test/large.py checks all of the built program's output, on inputs of up to 340 MB.

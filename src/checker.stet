@@ -10,7 +10,7 @@ import ./segments { Segment }
 import ./syntax { Syntax }
 
 // The most bytes that `feed` has to see at once.
-pub const lookahead = syntax.header_size
+pub const lookahead = syntax.marked_header_size
 
 pub type Checker {
   checks_values: Bool,
@@ -44,9 +44,10 @@ type Reading {
 // A header inside a message, with only blanks after it so far. It starts a batch if an MSG comes
 // next. There may be too many blanks to keep, so it's read as a fault in the meantime.
 type PendingHeader {
-  start: Size,
+  start: Size,  // of its byte-order mark, if it has one
+  is_marked: Bool,
   declared: Syntax,
-  batch: Batch,  // as it was just before the header
+  batch: Batch,  // as it was just before `start`
 }
 
 spec fn Checker.open_batches(self) -> Int { Int(@reading is not none) }
@@ -132,10 +133,11 @@ fn Checker.advance(edit self, rest: [u8], is_last: Bool, emit: fn(Ack)) -> Size?
     == Message.new.calls.size + (old self).open_messages()
 
   // A header starts a batch between messages, in a FIN there, or once an MSG has come after it.
-  // Nothing else changes the separators.
+  // Nothing else changes the separators. A mark straight before a header counts as its start.
   spec header = (old self).header_to_obey(rest)
+  spec size_with_mark = syntax.mark_size(rest) + syntax.header_size
   claim if header is some(declared) {
-    result == if (old @reading)?.pending is none { syntax.header_size } else { 0 }
+    result == if (old @reading)?.pending is none { size_with_mark } else { 0 }
       and @reading == Reading { syntax: declared, batch: Batch(@batch_count, @checks_values) }
       and @batch_count == old @batch_count + 1
   } else {
@@ -148,7 +150,7 @@ fn Checker.advance(edit self, rest: [u8], is_last: Bool, emit: fn(Ack)) -> Size?
   claim if result is some(used) {
     @reading?.pending == (old self).pending_after(rest)
       and (@reading?.pending is none
-        or used == if syntax.is_blank(rest[0]) { 1 } else { syntax.header_size })
+        or used == if syntax.is_blank(rest[0]) { 1 } else { size_with_mark })
   }
 
   // The batch before a header ends where the header starts, as it was then.
@@ -182,7 +184,7 @@ fn Checker.advance(edit self, rest: [u8], is_last: Bool, emit: fn(Ack)) -> Size?
     if segments.read_tag(rest, pending.declared) == :opening {
       if reading.segment is not none { reading.drop_segment() }
       reading.batch = pending.batch
-      @begin_batch(pending.declared, pending.start, emit)
+      @begin_batch(pending.declared, pending.start, pending.is_marked, emit)
       return 0
     }
   }
@@ -193,20 +195,30 @@ fn Checker.advance(edit self, rest: [u8], is_last: Bool, emit: fn(Ack)) -> Size?
     return 1
   }
 
-  if syntax.read_header(rest) is some(declared) {
-    if edit @reading is some(reading) and reading.batch.message is not none {
-      reading.pending = PendingHeader { start: @offset, declared, batch: reading.batch }
-      return @read_as_fault(rest[..syntax.header_size], emit)
+  if syntax.may_begin_header(rest[0]) {
+    mark_size = syntax.mark_size(rest)
+    if syntax.read_header(rest[mark_size..]) is some(declared) {
+      (is_marked, size) = (mark_size > 0, mark_size + syntax.header_size)
+      if edit @reading is some(reading) and reading.batch.message is not none {
+        reading.pending = PendingHeader {
+          start: @offset,
+          is_marked,
+          declared,
+          batch: reading.batch,
+        }
+
+        return @read_as_fault(rest[..size], emit)
+      }
+
+      @begin_batch(declared, @offset, is_marked, emit)
+      return size
     }
 
-    @begin_batch(declared, @offset, emit)
-    return syntax.header_size
+    if not is_last and syntax.may_become_header(rest) { return none }
   }
 
-  if not is_last and syntax.may_become_header(rest) { return none }
-
   edit reading = @reading else {
-    @report_no_header(emit)
+    @report_no_header(@offset, emit)
     return 1
   }
 
@@ -231,22 +243,26 @@ fn Reading.is_in_final_segment(self) -> Bool {
 
 // The separators of the header that starts a batch at this point, if one does.
 spec fn Checker.header_to_obey(self, rest: [u8]) -> Syntax? {
-  reading = @reading else return syntax.read_header(rest)
+  reading = @reading else return header_in(rest)
   if reading.pending is some(pending) {
     if starts_with_tag(rest, "MSG", pending.declared) { pending.declared } else { none }
   } else if reading.batch.message is none
       and (reading.segment is none or reading.segment?.tag == :batch_end) {
-    syntax.read_header(rest)
+    header_in(rest)
   } else {
     none
   }
 }
 
+// The header that `bytes` starts with, after one mark or none.
+spec fn header_in(bytes: [u8]) -> Syntax? { syntax.read_header(bytes[syntax.mark_size(bytes)..]) }
+
 spec fn Checker.pending_after(self, rest: [u8]) -> PendingHeader? {
   reading = try @reading
   if syntax.is_blank(try rest.first()) { return reading.pending }
   if reading.batch.message is none or reading.segment is not none { return none }
-  PendingHeader { start: @offset, declared: try syntax.read_header(rest), batch: reading.batch }
+  is_marked = syntax.mark_size(rest) > 0
+  PendingHeader { start: @offset, is_marked, declared: try header_in(rest), batch: reading.batch }
 }
 
 spec fn starts_with_tag(bytes: [u8], code: Str, separators: Syntax) -> Bool {
@@ -307,11 +323,11 @@ fn Checker.scan_segment(edit self, rest: [u8], emit: fn(Ack)) -> Size {
     result == end and @is_between_messages(was.syntax)
   }
 
-  // In a FIN outside any message, it passes over no byte that could begin a header.
+  // In a FIN outside any message, it passes over no byte that could begin a header or its mark.
   claim if old @reading is some(was)
       and was.batch.message is none
       and was.segment?.tag == :batch_end {
-    every at in 1..result { rest[at] != 'C' }
+    every at in 1..result { rest[at] != 'C' and rest[at] != 0xef }
   }
 
   edit reading = @reading else panic("a batch is open")
@@ -328,8 +344,9 @@ fn Checker.scan_segment(edit self, rest: [u8], emit: fn(Ack)) -> Size {
   used
 }
 
-fn Checker.begin_batch(edit self, declared: Syntax, start: Size, emit: fn(Ack)) {
+fn Checker.begin_batch(edit self, declared: Syntax, start: Size, is_marked: Bool, emit: fn(Ack)) {
   @end_batch(start, emit)
+  if is_marked { @report_no_header(start, emit) }
   @batch_count += 1
   @reading = Reading { syntax: declared, batch: Batch(@batch_count, @checks_values) }
   @is_skipping = false
@@ -342,8 +359,8 @@ fn Checker.end_batch(edit self, offset: Size, emit: fn(Ack)) {
   @reading = none
 }
 
-fn Checker.report_no_header(edit self, emit: fn(Ack)) {
-  if not @is_skipping { emit(:no_header(@offset)) }
+fn Checker.report_no_header(edit self, offset: Size, emit: fn(Ack)) {
+  if not @is_skipping { emit(:no_header(offset)) }
   @is_skipping = true
 }
 
@@ -351,7 +368,7 @@ fn Checker.finish(edit self, emit: fn(Ack)) {
   @end_batch(@offset, emit)
 
   // An empty transfer mustn't look like one that went well.
-  if @batch_count == 0 { @report_no_header(emit) }
+  if @batch_count == 0 { @report_no_header(@offset, emit) }
 }
 
 // This is here for its claim. On `feed` itself, the claim would also cover the caller's `emit`.

@@ -27,7 +27,7 @@ fn check_input(options: Options) -> Bool {
   var input = io.reader_or_stdin(options.file?.path())
   var stream = Checker(options.values), lines = "", is_all_good = true
   loop {
-    // No line is kept from one piece of input to the next, and at most six bytes of input are.
+    // No line is kept from one piece of input to the next, and at most nine bytes of input are.
     invariant lines.is_empty() and input.buffered().size < checker.lookahead
 
     // Asking for just one more byte than is left over lets a sender that pauses see its answers.

@@ -9,7 +9,9 @@ must not panic
 import masks
 
 const magic = "CMF"
+const mark = "\u{feff}"  // a byte-order mark, which may come straight before a header
 pub const header_size = 7
+pub const marked_header_size = mark.size + header_size
 pub const block_size = 32
 
 pub type Class = plain | forbidden | escape | component | element | terminator
@@ -102,16 +104,36 @@ pub fn read_header(bytes: [u8]) -> Syntax? {
   }
 }
 
-// Whether `bytes` is too short to be a header, but more input might make it one.
-pub fn may_become_header(bytes: [u8]) -> Bool {
-  bytes.size < header_size and magic.starts_with(bytes.first_items(magic.size))
+// The size of the byte-order mark that `bytes` starts with, or else 0.
+pub fn mark_size(bytes: [u8]) -> Size {
+  claim result
+    == if bytes.size >= 3 and bytes[0] == 0xef and bytes[1] == 0xbb and bytes[2] == 0xbf {
+      3
+    } else {
+      0
+    }
+
+  if bytes.starts_with(mark) { mark.size } else { 0 }
 }
 
-// The first place after the first byte where a header might begin, or else the end of `bytes`.
+// Whether `bytes` is too short to be a header, with or without a mark, but more input might make it
+// one.
+pub fn may_become_header(bytes: [u8]) -> Bool {
+  if bytes.size >= marked_header_size { return false }
+  unmarked = bytes[mark_size(bytes)..]
+  mark.bytes.starts_with(bytes)
+    or (unmarked.size < header_size and magic.starts_with(unmarked.first_items(magic.size)))
+}
+
+// Whether this is the first byte of a header or of its mark.
+pub fn may_begin_header(byte: u8) -> Bool { byte == magic[0] or byte == mark[0] }
+
+// The first place after the first byte where a header or its mark might begin, or else the end of
+// `bytes`.
 pub fn next_possible_header(bytes: [u8]) -> Size {
   require bytes.size > 0
 
-  1 + bytes[1..].find_or_end(magic[0])
+  1 + (bytes[1..].find_where(may_begin_header) else bytes.size - 1)
 }
 
 // Whether a byte is layout, which is ignored between segments.

@@ -23,6 +23,11 @@ test "only the start of a header is worth waiting for" {
   expect not may_become_header(each("CON", "FIN+1'", "CMF?:+'"))
 }
 
+test "so is the start of one that has a mark" {
+  expect may_become_header("{mark}CMF?:+'".bytes[..each(0..marked_header_size)])
+  expect not may_become_header(mark + each("'", " ", mark, "CON", "CMF?:+'"))
+}
+
 test "the vector test agrees with the table, for every byte" {
   syntax =
     read_header(each("CMF?:+'", "CMF\t\r\n~", "CMF~|\t\n")) else panic("a good header was refused")

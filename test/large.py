@@ -70,6 +70,22 @@ check(
     (f"closed batch={i} accepted=0 refused=0" for i in range(1, n + 1)),
 )
 
+MARK = b"\xef\xbb\xbf"
+transfer = MARK + HEADER + b"MSG+AB'"
+n = 200_000
+check(
+    "marked transfers that each break off inside a message",
+    [repeated(transfer, n)],
+    (
+        f"skipped problem=no-header byte={end - len(transfer)}\n"
+        f"refused message={i}.1 ref=AB problem=missing-segment expected=END byte={end} segment=2 element=0 component=1\n"
+        f"broken batch={i} accepted=0 refused=1 problem=missing-segment expected=FIN byte={end} element=0 component=1"
+        for i in range(1, n + 1)
+        for end in [i * len(transfer)]
+    ),
+    exit_code=1,
+)
+
 check(
     "100 MB of blanks between a header in a message and its MSG",
     [[HEADER, b"MSG+B'CMF!^+~"], repeated(b" \t\r\n", 25_000_000), [SMALL_MESSAGE.replace(b"'", b"~"), b"FIN+1~"]],
