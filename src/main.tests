@@ -433,3 +433,30 @@ test "a marked header needs no MSG in a FIN, but in a message it does" with scen
     """
   expect_run("", input, CommandResult { exit_code: 1, stdout })
 }
+
+test "a sound copy is accepted after one that lost its END, but only once" with scenarios {
+  unclosed = manifest("A1").replace("END+8+A1'", "")
+  input =
+    "CMF?:+'{unclosed}NTE+OK?'END+9+A1'{manifests(["A1", "A1"])}{unclosed}{manifest("A1")}FIN+5'"
+  stdout = """
+    refused message=1.1 ref=A1 problem=missing-segment expected=END byte=104 segment=9 element=0 component=1 in=vessel:1/container:1 con=CSQU3054383
+    accepted message=1.2 ref=A1 vessels=1 containers=1 goods=0
+    refused message=1.3 ref=A1 problem=repeated-reference byte=197 segment=1 element=1 component=1
+    refused message=1.4 ref=A1 problem=repeated-reference byte=286 segment=1 element=1 component=1
+    refused message=1.5 ref=A1 problem=repeated-reference byte=366 segment=1 element=1 component=1
+    closed batch=1 accepted=1 refused=4
+
+    """
+  expect_run("--values", input, CommandResult { exit_code: 1, stdout })
+}
+
+test "a transfer that's cut in its first message is accepted when it's sent again" with scenarios {
+  input = "CMF?:+'MSG+A1'DAT+20270107'VSL+932CMF?:+'{manifest("A1")}FIN+1'"
+  stdout = """
+    refused message=1.1 ref=A1 problem=bad-value byte=31 segment=3 element=1 component=1 in=vessel:1
+    accepted message=1.2 ref=A1 vessels=1 containers=1 goods=0
+    broken batch=1 accepted=1 refused=1 problem=wrong-count expected=2 byte=134 element=1 component=1
+
+    """
+  expect_run("--values", input, CommandResult { exit_code: 1, stdout })
+}
