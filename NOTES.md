@@ -33,6 +33,8 @@ A batch here is one whose header was taken as a header. README.md says where one
    a repeat.
 10. With `--values`, two messages in a row in one batch are never both accepted with the same reference.
 11. A byte-order mark straight before a header that starts a batch changes no message's verdict.
+12. With `--values`, a message is refused as a repeat only if an earlier one in its batch was accepted
+    with that reference.
 
 ## Other rules that a user would notice
 - A message is properly closed if its `END` comes before another message begins. It stops at its first

@@ -33,6 +33,13 @@ pub type Batch {
     @number == old @number and @checks_values == old @checks_values
   }
 
+  // A sender takes a repeat to be booked already, so only accepting a message bars its reference.
+  claim every method {
+    @barred is none
+      or @barred == old @barred
+      or (@accepted > old @accepted and @barred == (old @message)?.reference)
+  }
+
 // How many of its messages have been acknowledged, and how many have begun.
 pub spec fn Batch.answered(self) -> Int { @accepted + @refused }
 pub spec fn Batch.begun(self) -> Int { @answered() + Int(@message is not none) }

@@ -1,5 +1,6 @@
 // Which messages `--values` refuses as repeats, where faulty ones come among them.
 import ./helpers { check, field }
+import ./maker { Maker }
 import ./model
 
 const header = "CMF?:+'"
@@ -68,6 +69,25 @@ test "a header in a message forgets the reference only if it starts a batch" {
   expect verdicts("{a}MSG+A'{header}\n'END'{a}") == ["accepted", repeat, repeat]
 }
 
+// Rule 12 in NOTES.md, without the model.
+fn expect_repeats_are_booked(lines: [Text]) {
+  var booked = Set<Text>()
+  for line in lines {
+    if field(line, "batch") is not none { booked.clear() }
+    reference = field(line, "ref") else ""
+    if line.starts_with("accepted") { _ = booked.add(reference) }
+    if field(line, "problem") == repeat { expect booked.has(reference) }
+  }
+}
+
+test "however copies are damaged, none is a repeat until one has been accepted" (seed: u32) {
+  var maker = Maker(seed)
+  for _ in 0..10 {
+    input = concat([header, maker.damaged(a), maker.damaged(a), a, maker.damaged(b), b])
+    expect_repeats_are_booked(check(input, values: true))
+  }
+}
+
 const parts = [a, b, unclosed_a, "MSG+B'", "END'", "FIN+1'{header}"] + faulty_as + nameless
 
 test "any three messages are judged as the model does, and none is accepted twice in a row" {
@@ -78,7 +98,8 @@ test "any three messages are judged as the model does, and none is accepted twic
     lines = check(input, values: true)
     expect lines == model.expected_lines(input, values: true)
 
-    // This doesn't rely on the model.
+    // These don't rely on the model.
+    expect_repeats_are_booked(lines)
     for at in 1..lines.size {
       if lines[at - 1].starts_with("accepted") and lines[at].starts_with("accepted") {
         expect field(lines[at - 1], "ref") != field(lines[at], "ref")
