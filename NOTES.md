@@ -1,15 +1,7 @@
 # Notes
 
 ## Open questions
-- **Is a corrected message a repeat of the faulty one just before it?** The ticket on repeats would
-  refuse it, but SPEC.md says that a fault in a properly closed message never causes the next to be
-  refused. So it's accepted, and the cargo is booked once.
-- **And if the faulty one never got its `END`?** SPEC.md doesn't cover that, so the ticket stands, and
-  the second is refused as a repeat. Neither is booked, and the sender has to use another reference or
-  batch. The other choice is to accept it too.
-- **Is the last of `A1`, a faulty `B1` and `A1` a repeat?** It would be if `B1` weren't there, so rule 3
-  now has an exception. It's accepted, since the ticket lets a reference come back, and otherwise the
-  fault in `B1` would get the next message refused.
+None.
 
 ## Rules that must always hold
 A batch here is one whose header was taken as a header. README.md says where one isn't.
@@ -60,8 +52,8 @@ A batch here is one whose header was taken as a header. README.md says where one
 - A batch may have no messages, but an input with no batch is a fault.
 - A count is decimal digits, and may have leading zeros.
 - A message is a repeat if it has the reference of the one just before it in its batch, and that one
-  was accepted, or was a repeat too, or had a sound `MSG` and no `END`. References needn't otherwise be
-  unique.
+  was accepted or was a repeat too. References needn't otherwise be unique, so the last of `A1`, a faulty
+  `B1` and `A1` is accepted.
 - A repeat whose `MSG` has an element too many is refused for that, but it's still a copy, so the next
   is a repeat too. An `MSG` with any other fault has no reference to compare.
 - `ref=` has `%` and two hex digits in place of a space, `%`, `=` or a byte that isn't printable ASCII.

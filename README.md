@@ -147,9 +147,9 @@ Only the references in the two `MSG` segments are compared, byte for byte, witho
 The `byte` is the first of the repeat's reference, even if that's an escape character. Any other fault in
 that `MSG` comes first. A reference may come back later in the batch, or at the start of the next.
 
-A message that has its `END` and is refused for a fault of its own doesn't make the next a repeat, unless
-it was one itself. So a corrected copy may follow it straight away. One that never got its `END` does make
-the next a repeat, unless its `MSG` was faulty.
+A refused message, with its `END` or without, doesn't make the next a repeat unless it was a copy itself.
+So a corrected copy may follow it straight away, and `repeated-reference` always means that a message with
+that reference was accepted earlier in the batch.
 
 ## What's proved
 
@@ -194,9 +194,9 @@ tested.
 - With `--values`, two messages in a row in one batch are never both accepted with the same reference.
   A stray segment between two copies, even a lone terminator, counts as a message, so both can be accepted.
 - A message with a sound `MSG` is a repeat exactly when the one before it in its batch has that reference,
-  and was accepted, or was a repeat, or had a sound `MSG` and no `END`. It's refused at its `MSG`.
-- After a refused message that has its `END`, the next is only a repeat if it would be one with that
-  message left out.
+  and was accepted or was a repeat. It's refused at its `MSG`.
+- It's only a repeat if an earlier message in its batch was accepted with that reference.
+- After a refused message, the next is only a repeat if it would be one with that message left out.
 - Without the option, no message is a repeat.
 
 **Keeping messages apart**

@@ -107,29 +107,18 @@ pub fn Batch.add(edit self, segment: Segment, emit: fn(Ack)) {
     }
   }
 
-  // With `--values`, a message bars its reference if it's accepted or the next MSG breaks it off. A
-  // repeat changes nothing, and any other message that ends lifts the bar.
+  // With `--values`, a message bars its reference if it's accepted. A repeat changes nothing, and
+  // any other message that ends lifts the bar.
   claim @barred
     == if not @checks_values or segment.tag is not some(:opening | :closing) {
       old @barred
     } else if old @message is some(open) {
-      if open.is_repeat {
-        old @barred
-      } else if is_good or segment.tag == :opening {
-        open.reference
-      } else {
-        none
-      }
+      if open.is_repeat { old @barred } else if is_good { open.reference } else { none }
     } else if segment.tag == :opening {
       old @barred
     } else {
       none
     }
-
-  // A properly closed message that's refused bars nothing new, so its fault can't refuse the next.
-  claim if segment.tag == :closing and @accepted == old @accepted {
-    @barred is none or @barred == old @barred
-  }
 
   // With `--values`, two messages in a row are never both accepted with the same reference.
   claim if send_message.calls.size == 0 { @latest == old @latest }
@@ -159,7 +148,7 @@ pub fn Batch.add(edit self, segment: Segment, emit: fn(Ack)) {
     @message = Message(segment, @checks_values, @barred)
   }
 
-  if segment.tag == :closing { @acknowledge_message(has_end: true, emit: emit) }
+  if segment.tag == :closing { @acknowledge_message(emit) }
 }
 
 // Passes the open message as many segments as its fast path can take, and returns their size.
@@ -214,10 +203,10 @@ pub fn Batch.finish(edit self, offset: Size, emit: fn(Ack)) {
 fn Batch.abandon_message(edit self, offset: Size, emit: fn(Ack)) {
   edit open = @message else return
   open.interrupt(offset)
-  @acknowledge_message(has_end: false, emit: emit)
+  @acknowledge_message(emit)
 }
 
-fn Batch.acknowledge_message(edit self, has_end: Bool, emit: fn(Ack)) {
+fn Batch.acknowledge_message(edit self, emit: fn(Ack)) {
   require @message is some(open) and open.has_verdict()
 
   message = @message else never
@@ -228,10 +217,10 @@ fn Batch.acknowledge_message(edit self, has_end: Bool, emit: fn(Ack)) {
   send_message(ack, emit)
   @latest = proof_only(ack)
 
-  // A repeat leaves its reference barred. Any other properly closed message that's refused bars
-  // none, since its fault mustn't get the next one refused.
+  // A repeat leaves its reference barred. Any other message that's refused bars none, so that a
+  // corrected copy can follow it.
   if @checks_values and not message.is_repeat {
-    @barred = if has_end and verdict is :refused(_) { none } else { message.reference }
+    @barred = if verdict is :refused(_) { none } else { message.reference }
   }
 
   @message = none

@@ -370,7 +370,6 @@ fn is_repeat(earlier: [Answered], segments: [Segment]) -> Bool {
   for message in reverse earlier {
     if reference_of(message.segments) != reference { return false }
     if message.line.starts_with("accepted") { return true }
-    if message.segments[0].flaw is none and message.segments.last()?.tag != "END" { return true }
   }
 
   false

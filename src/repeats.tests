@@ -58,9 +58,10 @@ test "a fault in the message between doesn't stop a reference from coming back" 
   expect verdicts("{a}{between}{a}")[2..] == ["accepted"]
 }
 
-test "a message that never got its END makes the next a repeat, unless its MSG was faulty" {
-  expect verdicts("{unclosed_a}{each("", "FIN+1'")}{a}{a}{b}")
-    == ["missing-segment", repeat, repeat, "accepted"]
+test "a message that never got its END only makes the next a repeat if it was one itself" {
+  unclosed = unclosed_a + each("", "FIN+1'")
+  expect verdicts("{unclosed}{a}{a}{b}") == ["missing-segment", "accepted", repeat, "accepted"]
+  expect verdicts("{a}{unclosed}{a}") == ["accepted", repeat, repeat]
   expect verdicts("MSG+A+X'{a}") == ["extra-value", "accepted"]
 }
 
