@@ -460,3 +460,37 @@ test "a transfer that's cut in its first message is accepted when it's sent agai
     """
   expect_run("--values", input, CommandResult { exit_code: 1, stdout })
 }
+
+test "doubled terminators and a doubled END don't let a copy through" with scenarios {
+  a1 = manifest("A1")
+  input = "CMF?:+'{a1}'{a1}END+8+A1'''{a1}{manifest("A2")}FIN+4'"
+  stdout = """
+    accepted message=1.1 ref=A1 vessels=1 containers=1 goods=0
+    refused message=1.2 problem=missing-segment expected=MSG byte=96 segment=1 element=0 component=1
+    refused message=1.3 ref=A1 problem=repeated-reference byte=101 segment=1 element=1 component=1
+    refused message=1.4 problem=missing-segment expected=MSG byte=186 segment=1 element=0 component=1
+    refused message=1.5 problem=missing-segment expected=MSG byte=195 segment=1 element=0 component=1
+    refused message=1.6 ref=A1 problem=repeated-reference byte=201 segment=1 element=1 component=1
+    accepted message=1.7 ref=A2 vessels=1 containers=1 goods=0
+    broken batch=1 accepted=2 refused=5 problem=wrong-count expected=7 byte=379 element=1 component=1
+
+    """
+  expect_run("--values", input, CommandResult { exit_code: 1, stdout })
+}
+
+test "any other message that lacks its MSG lets a reference come back" with scenarios {
+  (a1, a2) = (manifest("A1"), manifest("A2"))
+  nameless = manifest("B1").replace("MSG+B1'", "")
+  input = "CMF?:+'{a1}{nameless}{a1}{a2.replace("END+8", "END+9")}'{a2}FIN+5'"
+  stdout = """
+    accepted message=1.1 ref=A1 vessels=1 containers=1 goods=0
+    refused message=1.2 problem=missing-segment expected=MSG byte=96 segment=1 element=0 component=1
+    accepted message=1.3 ref=A1 vessels=1 containers=1 goods=0
+    refused message=1.4 ref=A2 problem=wrong-count expected=8 byte=351 segment=8 element=1 component=1
+    refused message=1.5 problem=missing-segment expected=MSG byte=356 segment=1 element=0 component=1
+    accepted message=1.6 ref=A2 vessels=1 containers=1 goods=0
+    broken batch=1 accepted=3 refused=3 problem=wrong-count expected=6 byte=450 element=1 component=1
+
+    """
+  expect_run("--values", input, CommandResult { exit_code: 1, stdout })
+}
