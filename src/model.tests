@@ -364,10 +364,17 @@ fn reference_of(segments: [Segment]) -> List<u8>? {
   first.elements[1].value
 }
 
+// Whether a message holds nothing but terminators that stand alone, and perhaps an END after them.
+fn is_passed_over(segments: [Segment]) -> Bool {
+  rest = if segments.last()?.tag == "END" { segments[..segments.size - 1] } else { segments }
+  rest.all(segment => not segment.is_cut and segment.end == segment.start() + 1)
+}
+
 // Whether a message repeats one of those with its reference that come straight before it.
 fn is_repeat(earlier: [Answered], segments: [Segment]) -> Bool {
   reference = reference_of(segments) else return false
   for message in reverse earlier {
+    if is_passed_over(message.segments) { continue }
     if reference_of(message.segments) != reference { return false }
     if message.line.starts_with("accepted") { return true }
   }

@@ -1,4 +1,5 @@
 // Which messages `--values` refuses as repeats, where faulty ones come among them.
+import random
 import ./helpers { check, field }
 import ./maker { Maker }
 import ./model
@@ -35,10 +36,10 @@ fn message_lines(messages: Str) -> List<Text> {
   check(header + messages, values: true).filter(line => line.contains(" message="))
 }
 
-// Each message's problem, or else "accepted".
-fn verdicts(messages: Str) -> List<Text> {
-  message_lines(messages).map(line => "{field(line, "problem") else "accepted"}")
-}
+// A message's problem, or else "accepted".
+fn verdict_in(line: Text) -> Text { field(line, "problem") else "accepted" }
+
+fn verdicts(messages: Str) -> List<Text> { message_lines(messages).map(verdict_in) }
 
 test "a corrected message is accepted after its faulty, properly closed copy, but only once" {
   faulty = each(faulty_as + nameless)
@@ -89,7 +90,37 @@ test "however copies are damaged, none is a repeat until one has been accepted" 
   }
 }
 
-const parts = [a, b, unclosed_a, "MSG+B'", "END'", "FIN+1'{header}"] + faulty_as + nameless
+// Each of these is an empty segment or an END.
+const strays: List<Text> = ["'", "\r\n'", "END'", "END+8+A'", "END+?'+\0+x'"]
+
+// The verdicts of all but the messages that lack their MSG.
+fn named_verdicts(messages: Str) -> List<Text> {
+  message_lines(messages).filter(line => field(line, "expected") != "MSG").map(verdict_in)
+}
+
+// Rule 10 in NOTES.md, without the model.
+test "no run of terminators and ENDs between messages changes what's booked" (seed: u32) {
+  var rng = random.new(seed), plain = "", padded = ""
+  for _ in 0..6 {
+    message = [a, a, a, b, faulty_as[0], a_with_extra][rng.below(6)]
+    plain += message
+    padded += message
+    for _ in 0..rng.below(5) { padded += strays[rng.below(strays.size)] }
+  }
+
+  expect named_verdicts(padded) == named_verdicts(plain)
+}
+
+test "any other segment among them lets a reference come back" {
+  other = each("DAT'", "NTE+x'", "XYZ'", "x'", "+'", "?''", "\0'", "END:'", "{header}'", "'FIN+1'")
+  for before in ["", "'", "''", "END'"] {
+    for after in ["", "'", "END'", "'END''"] {
+      expect named_verdicts("{a}{before}{other}{after}{a}{a}") == ["accepted", "accepted", repeat]
+    }
+  }
+}
+
+const parts = [a, b, unclosed_a, "MSG+B'", "END'", "'", "FIN+1'{header}"] + faulty_as + nameless
 
 test "any three messages are judged as the model does, and none is accepted twice in a row" {
   set_time_limit(120s)
