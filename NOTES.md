@@ -4,14 +4,15 @@
 None.
 
 ## Rules that must always hold
-A batch here is one whose header was taken as a header. README.md says where one isn't.
+A batch here is one whose header was taken as a header. README.md says where one isn't. A stray message
+holds nothing but empty segments, an `END`, or empty segments and then an `END`.
 
 1. A segment belongs to the innermost open loop that can take it.
 2. A message is accepted only if its required segments are present and its closing count matches.
 3. A fault inside one properly closed message never causes the next to be refused. Every message
    after it gets the verdict that it would get if that one weren't there, even if it holds a `FIN` and
    a header. But with `--values`, like a sound one, it lets an earlier reference come back, unless it
-   has that reference itself.
+   has that reference itself or is stray.
 4. Every message gets one acknowledgment, in order, and a refusal gives the fault's exact position.
 5. A batch is read with the separators that it declares, and an escaped separator is only data.
 6. No input crashes the checker or makes its memory grow, and it makes no difference in what pieces
@@ -23,7 +24,8 @@ A batch here is one whose header was taken as a header. README.md says where one
 9. `--values` never changes where a message or a batch begins or ends, and the rules above hold with it
    too. Without it, no value outside `MSG`, `END` and `FIN` affects any answer, and no message is
    a repeat.
-10. With `--values`, two messages in a row in one batch are never both accepted with the same reference.
+10. With `--values`, two messages in a row in one batch are never both accepted with the same reference,
+    even if stray ones come between them.
 11. A byte-order mark straight before a header that starts a batch changes no message's verdict.
 12. With `--values`, a message is refused as a repeat only if an earlier one in its batch was accepted
     with that reference.
@@ -51,9 +53,11 @@ A batch here is one whose header was taken as a header. README.md says where one
 - A broken batch doesn't take back the acceptance of its messages, which has already been written.
 - A batch may have no messages, but an input with no batch is a fault.
 - A count is decimal digits, and may have leading zeros.
-- A message is a repeat if it has the reference of the one just before it in its batch, and that one
-  was accepted or was a repeat too. References needn't otherwise be unique, so the last of `A1`, a faulty
-  `B1` and `A1` is accepted.
+- A message is a repeat if it has the reference of the one just before it in its batch, stray ones aside,
+  and that one was accepted or was a repeat too. References needn't otherwise be unique, so the last of
+  `A1`, a faulty `B1` and `A1` is accepted.
+- An `END` in a stray message may hold anything, even a fault. But a message that holds a `FIN` or a
+  header isn't stray, so `'FIN+1'` between two copies lets both be accepted.
 - A repeat whose `MSG` has an element too many is refused for that, but it's still a copy, so the next
   is a repeat too. An `MSG` with any other fault has no reference to compare.
 - `ref=` has `%` and two hex digits in place of a space, `%`, `=` or a byte that isn't printable ASCII.

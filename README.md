@@ -151,6 +151,11 @@ A refused message, with its `END` or without, doesn't make the next a repeat unl
 So a corrected copy may follow it straight away, and `repeated-reference` always means that a message with
 that reference was accepted earlier in the batch.
 
+A message is *stray* if it holds nothing but empty segments, an `END`, or empty segments and then an `END`.
+An empty segment is a terminator alone. A stray message is refused, numbered and counted like any other,
+but it's passed over in deciding which message came just before. Any other message that lacks its `MSG`
+lets a reference come back.
+
 ## What's proved
 
 Each proof is about one layer, such as reading a segment or judging a message from its segments. That
@@ -191,10 +196,10 @@ The proofs about values start from each value's components. Finding those in a s
 tested.
 
 **Repeats**
-- With `--values`, two messages in a row in one batch are never both accepted with the same reference.
-  A stray segment between two copies, even a lone terminator, counts as a message, so both can be accepted.
-- A message with a sound `MSG` is a repeat exactly when the one before it in its batch has that reference,
-  and was accepted or was a repeat. It's refused at its `MSG`.
+- With `--values`, two messages in a row in one batch are never both accepted with the same reference,
+  even if stray ones come between them. Any other message there that lacks its `MSG` lets both be accepted.
+- A message with a sound `MSG` is a repeat exactly when the one before it in its batch, stray ones aside,
+  has that reference, and was accepted or was a repeat. It's refused at its `MSG`.
 - It's only a repeat if an earlier message in its batch was accepted with that reference.
 - After a refused message, the next is only a repeat if it would be one with that message left out.
 - Without the option, no message is a repeat.
@@ -241,6 +246,8 @@ that no count overflows. Nor does the sum of a container's goods, which would ta
 - **With `--values`:** that a value's components are cut out rightly, and that one too long to keep is
   refused. That the same input has the same messages and batches with the option as without it. Which
   faults in an `MSG` leave it a reference to compare, and that a repeat's `byte` is its reference's first.
+  That a segment counts as empty just when it's a terminator alone, and that no message but a repeat is
+  refused as `repeated-reference`.
 - **What a refusal says:** which fault it names, and its byte, element and component, but for a missing
   `MSG` before a known tag. So is the rest of its position, where the tag can't come next or the `MSG`
   or `END` is missing, and that the acknowledgment is given the position and container that were found.
@@ -259,5 +266,6 @@ between two segments or inside its `FIN`, and expects it and the next to get the
 alone, with a byte-order mark between them or without.
 src/option.tests compares `--values` with the model, on generated values and on slips at each
 byte of a message, and compares the lines with the option and without it. src/repeats.tests puts
-sound, faulty and unclosed copies of a message in every order, three at a time.
+sound, faulty and unclosed copies of a message in every order, three at a time, and puts generated runs of
+terminators and `END`s between messages.
 test/large.py checks all of the built program's output, on inputs of up to 340 MB.

@@ -17,7 +17,8 @@ pub type Batch {
   pub readonly trailer: Segment? = none,  // the latest segment, if it's a FIN
   // with `--values`, the reference that would make the next message a repeat
   barred: Value? = none,
-  latest: ProofOnly<MessageAck?> = proof_only(none),  // the last acknowledgment that was sent
+  // the last acknowledgment that was sent, but for those of stray messages
+  latest: ProofOnly<MessageAck?> = proof_only(none),
 }
   claim if @message is some(open) {
     open.is_up_to_date() and open.checks_values() == @checks_values
@@ -81,6 +82,7 @@ pub fn Batch.add(edit self, segment: Segment, emit: fn(Ack)) {
     @message is some(now)
       and now.reference == open.reference
       and now.is_repeat == open.is_repeat
+      and now.is_stray == (open.is_stray and segment.is_empty())
       and now.entries == open.entries_with(segment)
       and now.tags
         == open.tags
@@ -108,21 +110,26 @@ pub fn Batch.add(edit self, segment: Segment, emit: fn(Ack)) {
   }
 
   // With `--values`, a message bars its reference if it's accepted. A repeat changes nothing, and
-  // any other message that ends lifts the bar.
+  // nor does a stray message. Any other that ends lifts the bar.
+  spec is_stray = (old @message)?.is_stray != false
   claim @barred
     == if not @checks_values or segment.tag is not some(:opening | :closing) {
       old @barred
-    } else if old @message is some(open) {
-      if open.is_repeat { old @barred } else if is_good { open.reference } else { none }
-    } else if segment.tag == :opening {
+    } else if is_stray or (old @message)?.is_repeat == true {
       old @barred
+    } else if is_good {
+      (old @message)?.reference
     } else {
       none
     }
 
-  // With `--values`, two messages in a row are never both accepted with the same reference.
-  claim if send_message.calls.size == 0 { @latest == old @latest }
-  claim every send_message(ack, _) returned _ { @latest == ack }
+  // With `--values`, two messages are never both accepted with the same reference if there are only
+  // stray ones between them, or none.
+  claim if send_message.calls.size == 0 or is_stray { @latest == old @latest }
+  claim every send_message(ack, _) returned _ {
+    if is_stray { ack.verdict is :refused(_) } else { @latest == ack }
+  }
+
   claim before send_message(ack, _) {
     if old @checks_values
         and old @latest is some(previous)
@@ -136,7 +143,7 @@ pub fn Batch.add(edit self, segment: Segment, emit: fn(Ack)) {
   if segment.tag == :batch_end {
     // This refuses an open message but leaves it open, since the FIN may be a stray one, with the
     // message's END and more messages to come. What follows will tell.
-    if edit @message is some(open) { open.interrupt(segment.start) }
+    if edit @message is some(open) { open.add_batch_end(segment) }
     @trailer = segment
     return
   }
@@ -215,11 +222,11 @@ fn Batch.acknowledge_message(edit self, emit: fn(Ack)) {
   number = @accepted + @refused
   ack = MessageAck { batch: @number, number, reference: message.reference, verdict }
   send_message(ack, emit)
-  @latest = proof_only(ack)
+  if not message.is_stray { @latest = proof_only(ack) }
 
-  // A repeat leaves its reference barred. Any other message that's refused bars none, so that a
-  // corrected copy can follow it.
-  if @checks_values and not message.is_repeat {
+  // A repeat or a stray message leaves the bar as it is. Any other that's refused lifts it, so that
+  // a corrected copy can follow.
+  if @checks_values and not message.is_repeat and not message.is_stray {
     @barred = if verdict is :refused(_) { none } else { message.reference }
   }
 

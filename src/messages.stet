@@ -25,6 +25,7 @@ pub data Finding {
 pub type Message {
   pub readonly reference: Value? = none,  // none if its opening segment is missing or damaged
   pub readonly is_repeat: Bool,           // even if another fault in that segment comes first
+  pub readonly is_stray: Bool,            // whether it's only empty segments, or an END, or both
   walk: Walk,
   ledger: Ledger?,             // none without `--values`
   is_slow: [Bool; tag_count],  // for each tag, whether the fast path has to leave it
@@ -76,6 +77,7 @@ pub spec fn Message.is_up_to_date(self) -> Bool {
     and if @finding is none {
       stage == @walk.stage()
         and not @is_repeat
+        and not @is_stray
         and @is_closed == (stage == :closing)
         and @walk.total(:vessel) == @tags.count_of(:vessel)
         and @walk.total(:container) == @tags.count_of(:container)
@@ -113,6 +115,7 @@ pub fn Message.new(first: Segment, checks_values: Bool, barred: Value? = none) -
   claim result.is_up_to_date() and result.tags == [tag_if_flawless(first)]
   claim result.checks_values() == checks_values and result.entries.is_empty()
   claim result.reference == if tag_if_flawless(first) == :opening { first.values[0] } else { none }
+  claim result.is_stray == (first.is_empty() or first.tag == :closing)
 
   // Any other tag is out of place here, which comes before whatever else is wrong with its segment.
   claim if first.tag is some(tag) and tag != :opening {
@@ -135,6 +138,7 @@ pub fn Message.new(first: Segment, checks_values: Bool, barred: Value? = none) -
 
   var message = Message {
     is_repeat: barred is some(reference) and opens_with(first, reference),
+    is_stray: is_empty_or_end(first),
     walk: Walk(),
     ledger: if checks_values { Ledger() } else { none },
     is_slow: if checks_values { slow_with_values } else { slow_without_values },
@@ -162,11 +166,14 @@ fn opens_with(first: Segment, reference: Value) -> Bool {
   first.tag == :opening and first.values[0].bytes() == reference.bytes()
 }
 
+fn is_empty_or_end(segment: Segment) -> Bool { segment.is_empty() or segment.tag == :closing }
+
 // Adds any segment after the first, up to and including the closing one.
 pub fn Message.add(edit self, segment: Segment) {
   claim @segment_count == old @segment_count + 1
   claim @tags == old @tags + [tag_if_flawless(segment)]
   claim @entries == (old self).entries_with(segment)
+  claim @is_stray == (old @is_stray and (segment.is_empty() or segment.tag == :closing))
 
   // A sound message is accepted unless it's a repeat, and no other is.
   claim if (old self).is_up_to_date() {
@@ -217,6 +224,7 @@ pub fn Message.add(edit self, segment: Segment) {
   @entries = proof_only(@entries_with(segment))
   @tags = proof_only(@tags + [tag_if_flawless(segment)])
   @segment_count += 1
+  if not is_empty_or_end(segment) { @is_stray = false }
   if @finding is not none { return }
 
   if segment.tag is some(tag) {
@@ -276,8 +284,15 @@ inline fn Message.add_clean(
 
   @tags = proof_only(@tags + [tag])
   @segment_count += 1
+  @is_stray = false
   if @finding is none { _ = @follow(tag, faults.offset_after(offset, at)) }
   end
+}
+
+// Adds a FIN, which refuses the message.
+pub fn Message.add_batch_end(edit self, segment: Segment) {
+  @is_stray = false
+  @interrupt(segment.start)
 }
 
 // Refuses the message because its closing segment should have come at this offset, and didn't.

@@ -255,6 +255,9 @@ spec fn Segment.is_fresh_body(self) -> Bool {
   @value_count is none and @fault is none and @escape_at is none and not @is_complete
 }
 
+// Whether it's a terminator alone.
+pub fn Segment.is_empty(self) -> Bool { @tag is none and @is_complete and @next.byte - @start == 1 }
+
 // A fault of the whole segment, which is placed at its first byte.
 pub fn Segment.fault_at_start(self, problem: Problem) -> Fault {
   Fault { problem, spot: Spot { byte: @start } }

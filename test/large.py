@@ -167,3 +167,19 @@ check(
     exit_code=1,
     options=["--values"],
 )
+
+n = 20_000_000
+start = len(HEADER + manifest)
+check(
+    "twenty million terminators between two copies",
+    [[HEADER, manifest], repeated(b"'", n), [manifest, b"FIN+3'"]],
+    [
+        f"accepted message=1.1 ref={reference} vessels=1 containers=1 goods=0",
+        f"refused message=1.2 problem=missing-segment expected=MSG byte={start} segment=1 element=0 component=1",
+        f"refused message=1.3 ref={reference} problem=repeated-reference byte={start + n + 4}"
+        " segment=1 element=1 component=1",
+        "closed batch=1 accepted=1 refused=2",
+    ],
+    exit_code=1,
+    options=["--values"],
+)
