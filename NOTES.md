@@ -29,6 +29,7 @@ holds nothing but empty segments, an `END`, or empty segments and then an `END`.
 11. A byte-order mark straight before a header that starts a batch changes no message's verdict.
 12. With `--values`, a message is refused as a repeat only if an earlier one in its batch was accepted
     with that reference.
+13. A run never exits with 0 or 1 if its file's size differs at the end of reading.
 
 ## Other rules that a user would notice
 - A message is properly closed if its `END` comes before another message begins. It stops at its first

@@ -1,4 +1,5 @@
 // These tests run the real main on a simulated machine.
+import sim
 import server/scenarios { CommandResult, becomes_true, run_command, start_command }
 import ./helpers { check }
 import ./maker { Maker }
@@ -68,6 +69,37 @@ test "input that can't be read, or a wrong option, exits with 2" with scenarios 
     expect run_command("--nonsense").exit_code == 2
   })
 }
+
+// Rule 13 in NOTES.md. test/changes.py has `<`, and changes of time and name.
+test "a file that changes size exits with 2, at whatever point of its reading" with scenarios {
+  batch = "CMF?:+'{message}FIN+1'"
+  (before, after) = (batch.repeat(100), batch.repeat(each(0, 1, 99, 101, 400)))
+  operation = each(1..=15)
+  with_tool(() => {
+    scenarios.write_file("in", before)
+    (result, change) = sim.pause_at_file_operation(
+      operation,
+      1m,
+      () => run_command("in"),
+      _ => { scenarios.write_file("in", after) },
+    )
+
+    // The last of these is past the run's end, so none of its operations is left out.
+    if operation == 15 { expect change is none }
+    (old_lines, new_lines) = (output_for(before), output_for(after))
+    if change is none {
+      expect result == CommandResult { stdout: old_lines }
+    } else if result.stdout == new_lines and result.exit_code != 2 {
+      expect result == run_command("in")  // It changed before the run had looked at it.
+    } else {
+      expect result.exit_code == 2
+      expect result.stderr == "manifest-check: \"in\": it changed while it was being checked\n"
+      expect old_lines.starts_with(result.stdout) or new_lines.starts_with(result.stdout)
+    }
+  })
+}
+
+fn output_for(input: Str) -> Text { model.expected_lines(input).join("\n") + "\n" }
 
 test "lost output exits with 3" with scenarios {
   with_tool(() => {
