@@ -29,7 +29,8 @@ holds nothing but empty segments, an `END`, or empty segments and then an `END`.
 11. A byte-order mark straight before a header that starts a batch changes no message's verdict.
 12. With `--values`, a message is refused as a repeat only if an earlier one in its batch was accepted
     with that reference.
-13. A run never exits with 0 or 1 if its file's size differs at the end of reading.
+13. A run never exits with 0 or 1 if its file's size differs at the end of reading. Its file is a
+    regular one that's named or given by `<`, and not standard input that's already partly read.
 
 ## Other rules that a user would notice
 - A message is properly closed if its `END` comes before another message begins. It stops at its first
@@ -65,4 +66,6 @@ holds nothing but empty segments, an `END`, or empty segments and then an `END`.
   It's left out if the `MSG` is missing or faulty.
 - Bytes above 127 are data, and aren't checked for being UTF-8.
 - A file that grows while it's being checked is read only as far as its size at the start, whether it's
-  named or given by `<`.
+  named or given by `<`. That much gets its lines before the run says that the file changed.
+- A file that's given by `<` is named as `"standard input"`.
+- A run whose output is lost stops there and exits with 3, even if its file has changed too.

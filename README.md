@@ -18,10 +18,16 @@ With `--values` it also checks dates, vessels, ports, containers and weights, as
 and refuses [a message that's sent twice in a row](#repeats). The sample's container numbers are made
 up, so the option refuses all of its messages.
 
-It exits with 0 if there's no fault, 1 if there's any, 2 for a wrong option or input that can't be read,
-and 3 if output was lost. On a 2.1 GHz core it checks 400 to 650 MB of ordinary manifests a second, and
-about a quarter of that with `--values`. It took under 1 MB of memory for 20 GB of them, and under 3 MB
-for nothing but faults.
+It exits with 0 if there's no fault, 1 if there's any, 2 for a wrong option, input that can't be read
+or a file that changed, and 3 if output was lost. On a 2.1 GHz core it checks 400 to 650 MB of ordinary
+manifests a second, and about a quarter of that with `--values`. It took under 1 MB of memory for 20 GB of
+them, and under 3 MB for nothing but faults.
+
+A file has changed if its size or modification time at the end of reading differs from that at the start,
+or if it's found to be cut shorter, whether it's named or given by `<`. Standard error then names it and
+says that it changed while it was being checked. Lines already written stand. Renaming or removing the
+file, or renaming another onto its name, isn't a change. Pipes, terminals and standard input that's already
+partly read are just read to their end.
 
 Several transfers can go through one run, with two limits. Inside a message, a header isn't seen if it
 comes in the middle of a segment, or if no `MSG` follows it, as in an empty batch. And `FIN` with no
@@ -253,6 +259,8 @@ that no count overflows. Nor does the sum of a container's goods, which would ta
   or `END` is missing, and that the acknowledgment is given the position and container that were found.
   The `expected` digit and the `net` in a refusal are tested too.
 - **The output:** that each acknowledgment is written, its text, the `skipped` lines and the exit code.
+- **That a file which changes is noticed.** src/main.tests changes its size at each of a run's file
+  operations, and test/changes.py changes and renames real files.
 - **That the fast path takes ordinary segments,** and doesn't leave them all to the slow one.
 - **The built program's memory.** Where there's a /proc, test/memory.py holds its peak to 8 MB, on sixteen
   inputs of up to 380 MB.

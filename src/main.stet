@@ -9,7 +9,8 @@ import io
 import ./checker { Checker }
 
 // Checks batches of cargo manifests, and writes an acknowledgment for each message. Exits with 0 if
-// there's no fault, 1 if there's any, 2 if the input can't be read, and 3 if output was lost.
+// there's no fault, 1 if there's any, 2 if the input can't be read or its file changes meanwhile,
+// and 3 if output was lost.
 data Options {
   file: cli.FileOrDash?,  // the batches to check, by default standard input
   values: Bool,           // also check dates, vessels, ports, containers and weights
@@ -18,14 +19,38 @@ data Options {
 Options is cli.Cli { file as "FILE" }
 
 type OutputLost { cause: io.Error }
+type InputChanged { name: Text }
+
+InputChanged is Shown {
+  fn text(self) -> LogLine {
+    "{quoted_line(@name)}: it changed while it was being checked"
+  }
+}
+
+// Returns none for standard input that's a pipe or a terminal, or has been partly read.
+fn open_input(path: Path?) -> io.File? {
+  if path is some(named) { io.open(named) } else { io.open_stdin() }
+}
 
 // Returns whether the input had no fault.
 fn check_input(options: Options) -> Bool {
+  file = open_input(options.file?.path()) else return check_stream(io.stdin(), options.values)
+  if file.stat().kind != :file { return check_stream(file.reader(), options.values) }
+
+  file.fail_if_changed(() => check_stream(file.reader(), options.values)) catch io.Error(cause) {
+    // A read fails with `busy` if it finds that the file has been cut shorter.
+    if cause.reason is :changed | :busy { fail InputChanged { name: file.name } }
+    fail cause
+  }
+}
+
+fn check_stream(take input: io.Reader, checks_values: Bool) -> Bool {
+  proved require input.buffered().is_empty()
+
   // The reader's buffer grows to fit whatever it's asked for.
   claim before io.Reader.fill(_, wanted) { wanted <= checker.lookahead }
 
-  var input = io.reader_or_stdin(options.file?.path())
-  var stream = Checker(options.values), lines = "", is_all_good = true
+  var stream = Checker(checks_values), lines = "", is_all_good = true
   loop {
     // No line is kept from one piece of input to the next, and at most nine bytes of input are.
     invariant lines.is_empty() and input.buffered().size < checker.lookahead
@@ -53,6 +78,7 @@ fn main() -> u8 {
   is_all_good = check_input(options) catch e {
     return match e {
       io.Error(cause) => io.report(2, "manifest-check: {cause}")
+      InputChanged(change) => io.report(2, "manifest-check: {change}")
       OutputLost(lost) => io.report(3, "manifest-check: acknowledgments were lost: {lost.cause}")
     }
   }
