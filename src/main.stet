@@ -13,7 +13,7 @@ import ./checker { Checker }
 // and 3 if output was lost.
 data Options {
   file: cli.FileOrDash?,  // the batches to check, by default standard input
-  values: Bool,           // also check dates, vessels, ports, containers and weights
+  values: Bool,  // also check dates, vessels, ports, containers and weights, and refuse repeats
 }
 
 Options is cli.Cli { file as "FILE" }

@@ -101,6 +101,13 @@ test "a file that changes size exits with 2, at whatever point of its reading" w
 
 fn output_for(input: Str) -> Text { model.expected_lines(input).join("\n") + "\n" }
 
+test "--help says that --values refuses repeats" with scenarios {
+  with_tool(() => {
+    help = run_command("--help").stdout
+    expect help.lines().any(line => line.contains("--values") and line.contains("refuse repeats"))
+  })
+}
+
 test "lost output exits with 3" with scenarios {
   with_tool(() => {
     process = start_command("in")
