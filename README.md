@@ -29,10 +29,7 @@ says that it changed while it was being checked. Lines already written stand. Re
 file, or renaming another onto its name, isn't a change. Pipes, terminals and standard input that's already
 partly read are just read to their end.
 
-Several transfers can go through one run, with two limits. Inside a message, a header isn't seen if it
-comes in the middle of a segment, or if no `MSG` follows it, as in an empty batch. And `FIN` with no
-separator after it isn't a `FIN`, so the header in `FINCMF?:+'` isn't seen either. What comes after is
-then read with the old separators, so its messages can be misjudged or get no lines.
+Several transfers can go through one run, within some [limits](#limits).
 
 ## The format
 
@@ -162,6 +159,31 @@ An empty segment is a terminator alone. A stray message is refused, numbered and
 but it's passed over in deciding which message came just before. Any other message that lacks its `MSG`
 lets a reference come back.
 
+## Limits
+
+A header that isn't seen leaves its batch to be read with the old separators, so its messages can be
+misjudged or get no lines. While a batch is open, a header isn't seen:
+- in the middle of a segment, as when a transfer is cut there, unless that's a `FIN` outside any message.
+  `FIN` with no separator after it isn't a `FIN`, so the header in `FINCMF?:+'` isn't seen.
+- inside a message, if no `MSG` follows it, as in an empty batch or with a slip such as `MSG:B`. A last
+  message that lacks its `END` is still open after its `FIN`, so even a Ctrl-Z there hides the next header.
+- after a byte-order mark that isn't straight before it, as when a line end or a second mark comes between.
+  The mark then starts a segment, and the header is in the middle of it.
+
+There are other limits too:
+- Text that happens to be a valid header, as `CMF"}],` in JSON is, is taken as one, and can hide the real
+  batches after it.
+- A manifest that's quoted in another, without escapes, is accepted as a real one. If a whole batch is
+  quoted, or a message holds a stray `END` and `FIN`, the outer batch's later messages are `skipped`.
+- An `END` whose terminator is missing or escaped takes in the next `MSG`. That message is refused, with
+  no `ref=`.
+- A sender whose last message lacks its `END` gets no answer for it or its batch, even after the `FIN`,
+  until it sends more or closes the pipe.
+- Cargo can still be booked twice, even with `--values`: if a batch is sent again, or if another message,
+  even a faulty one, comes between two copies and isn't stray.
+- A change that keeps a file's size and modification time isn't noticed. Nor is any change to a file on
+  standard input that's open for writing too, as with `<>`, which is read as a pipe is.
+
 ## What's proved
 
 Each proof is about one layer, such as reading a segment or judging a message from its segments. That
@@ -227,7 +249,7 @@ All of this holds both with `--values` and without it.
   begins. So does every batch, after its messages. A batch is `closed` exactly when it ends with a `FIN`
   that has no fault and has the number of its messages.
 
-**Limits**
+**Time and memory**
 - The checker finishes each piece of input. At most nine unread bytes, and no lines, are kept for the next.
 - The checker allocates no memory. That's checked on the same code with its acknowledgments thrown
   away, so it leaves out reading the input and making and writing the lines.

@@ -124,3 +124,8 @@ I ran each of these, and none goes against README.md or NOTES.md.
   can split each other's lines.
 
 I didn't check what README.md calls proved, since the issue left that out.
+
+## Since these reviews
+
+The bug with a byte-order mark is fixed. So are gaps 2, 6 and 10, and gap 1 for a stray `'` or a doubled
+`END`. The owner has decided that the other gaps stay, and README.md gives them as limits.
