@@ -34,6 +34,9 @@ fn open_input(path: Path?) -> io.File? {
 
 // Returns whether the input had no fault.
 fn check_input(options: Options) -> Bool {
+  // The reader's buffer grows to fit whatever it's asked for.
+  claim before io.Reader.fill(_, wanted) { wanted <= checker.lookahead }
+
   file = open_input(options.file?.path()) else return check_stream(io.stdin(), options.values)
   if file.stat().kind != :file { return check_stream(file.reader(), options.values) }
 
@@ -46,9 +49,6 @@ fn check_input(options: Options) -> Bool {
 
 fn check_stream(take input: io.Reader, checks_values: Bool) -> Bool {
   proved require input.buffered().is_empty()
-
-  // The reader's buffer grows to fit whatever it's asked for.
-  claim before io.Reader.fill(_, wanted) { wanted <= checker.lookahead }
 
   var stream = Checker(checks_values), lines = "", is_all_good = true
   loop {
