@@ -53,7 +53,7 @@ fn check_stream(take input: io.Reader, checks_values: Bool) -> Bool {
   var stream = Checker(checks_values), lines = "", is_all_good = true
   loop {
     // No line is kept from one piece of input to the next, and at most nine bytes of input are.
-    invariant lines.is_empty() and input.buffered().size < checker.lookahead
+    invariant lines.is_empty() and input.buffered().size <= 9
 
     // Asking for just one more byte than is left over lets a sender that pauses see its answers.
     left_over = input.buffered().size
