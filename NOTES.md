@@ -1,11 +1,10 @@
 # Notes
 
-## Open questions
-None.
+README.md gives the format and most of the rules, and says what a repeat and a stray message are.
 
 ## Rules that must always hold
-A batch here is one whose header was taken as a header. README.md says where one isn't. A stray message
-holds nothing but empty segments, an `END`, or empty segments and then an `END`.
+Tests cite these by number. Each holds with `--values` and without it, unless it says otherwise. A batch
+here is one whose header was taken as a header. README.md says where one isn't.
 
 1. A segment belongs to the innermost open loop that can take it.
 2. A message is accepted only if its required segments are present and its closing count matches.
@@ -21,9 +20,8 @@ holds nothing but empty segments, an `END`, or empty segments and then an `END`.
    segments as it gets alone.
 8. With `--values`, a message is accepted exactly when it would be without it, its own values meet the
    rules in README.md, and it isn't a repeat. So no accepted container weighs less than its goods.
-9. `--values` never changes where a message or a batch begins or ends, and the rules above hold with it
-   too. Without it, no value outside `MSG`, `END` and `FIN` affects any answer, and no message is
-   a repeat.
+9. `--values` never changes where a message or a batch begins or ends. Without it, no value outside
+   `MSG`, `END` and `FIN` affects any answer, and no message is a repeat.
 10. With `--values`, two messages in a row in one batch are never both accepted with the same reference,
     even if stray ones come between them.
 11. A byte-order mark straight before a header that starts a batch changes no message's verdict.
@@ -33,10 +31,20 @@ holds nothing but empty segments, an `END`, or empty segments and then an `END`.
     regular one that's named or given by `<`, and not standard input that's already partly read.
 
 ## Other rules that a user would notice
+
+**Where a message begins and ends**
 - A message is properly closed if its `END` comes before another message begins. It stops at its first
-  `END`, right or wrong, at the first terminator there that isn't escaped. So `END+8+A?'` takes in the
-  next message's `MSG`, and that message is refused. And after a stray `END`, a `FIN` or a header may be
-  between messages, where it ends the batch.
+  `END`, right or wrong. So after an `END` that comes too soon, a `FIN` or a header may be between
+  messages, where it ends the batch.
+- An `MSG` or a `FIN` inside a message refuses that message for its missing `END`. The `MSG` opens a
+  new one. The `FIN` ends the batch only if the end of the input, or a header that starts a batch,
+  comes next.
+- Segments outside any message count as a message that lacks its `MSG`. So do those after an `END` that
+  comes too soon, which makes two refusals of one message. A header or a `FIN` that follows them, before
+  any `END`, is inside that message.
+- An input with no batch is a fault.
+
+**What a refusal says**
 - A refusal gives only the message's first fault.
 - If one segment has several faults, the one that's reported is the first of these: its tag, its place
   in the table, being cut short, its bytes, its count, its reference, and with `--values` its value.
@@ -46,25 +54,15 @@ holds nothing but empty segments, an `END`, or empty segments and then an `END`.
   where it broke off.
 - `con=` goes by `in`. So a `CON` that comes before the last container has its weight gives the last
   container's number, and not its own.
-- An `MSG` or a `FIN` inside a message refuses that message for its missing `END`. The `MSG` opens a
-  new one. The `FIN` ends the batch only if the end of the input, or a header that starts a batch,
-  comes next.
-- Segments outside any message count as a message that lacks its `MSG`. So do those after a stray
-  `END`, which makes two refusals of one message. A header or a `FIN` that follows them, before any
-  `END`, is inside that message.
-- A broken batch doesn't take back the acceptance of its messages, which has already been written.
-- A batch may have no messages, but an input with no batch is a fault.
-- A count is decimal digits, and may have leading zeros.
-- A message is a repeat if it has the reference of the one just before it in its batch, stray ones aside,
-  and that one was accepted or was a repeat too. References needn't otherwise be unique, so the last of
-  `A1`, a faulty `B1` and `A1` is accepted.
-- An `END` in a stray message may hold anything, even a fault. But a message that holds a `FIN` or a
-  header isn't stray, so `'FIN+1'` between two copies lets both be accepted.
-- A repeat whose `MSG` has an element too many is refused for that, but it's still a copy, so the next
-  is a repeat too. An `MSG` with any other fault has no reference to compare.
 - `ref=` has `%` and two hex digits in place of a space, `%`, `=` or a byte that isn't printable ASCII.
   It's left out if the `MSG` is missing or faulty.
+- A broken batch doesn't take back the acceptance of its messages, which has already been written.
+
+**Data**
+- A count is decimal digits, and may have leading zeros.
 - Bytes above 127 are data, and aren't checked for being UTF-8.
+
+**Files**
 - A file that grows while it's being checked is read only as far as its size at the start, whether it's
   named or given by `<`. That much gets its lines before the run says that the file changed.
 - A file that's given by `<` is named as `"standard input"`.

@@ -148,16 +148,21 @@ batch, and so is each further copy in a row:
 
 Only the references in the two `MSG` segments are compared, byte for byte, without escape characters.
 The `byte` is the first of the repeat's reference, even if that's an escape character. Any other fault in
-that `MSG` comes first. A reference may come back later in the batch, or at the start of the next.
+that `MSG` comes first. If that fault is an element too many, the message is still a repeat, and so is a
+copy after it. An `MSG` with any other fault has no reference to compare.
 
-A refused message, with its `END` or without, doesn't make the next a repeat unless it was a copy itself.
+A refused message, with its `END` or without, doesn't make the next a repeat unless it was a repeat itself.
 So a corrected copy may follow it straight away, and `repeated-reference` always means that a message with
 that reference was accepted earlier in the batch.
 
+References needn't otherwise be unique. One may come back at the start of the next batch, or later in the
+same one, so the last of `A1`, a faulty `B1` and `A1` is accepted.
+
 A message is *stray* if it holds nothing but empty segments, an `END`, or empty segments and then an `END`.
-An empty segment is a terminator alone. A stray message is refused, numbered and counted like any other,
-but it's passed over in deciding which message came just before. Any other message that lacks its `MSG`
-lets a reference come back.
+An empty segment is a terminator alone, and the `END` may hold anything, even a fault. A stray message is
+refused, numbered and counted like any other, but it's passed over in deciding which message came just
+before. Any other message that lacks its `MSG` lets a reference come back. That includes one that holds
+a `FIN` or a header, so `'FIN+1'` between two copies lets both be accepted.
 
 ## Limits
 
