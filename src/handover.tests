@@ -1,14 +1,15 @@
 // How one batch gives way to the next. One sender's fault mustn't cost the next sender an answer.
-import ./helpers { check, check_in_pieces }
+import ./helpers {
+  bare_message, check, check_in_pieces, other_batch, usual_header, without_numbers,
+}
 import ./maker { Maker }
 import ./model { mark }
 
-const usual = "CMF?:+'"
-const good = "MSG+C'DAT'VSL'POL'POD'CON'WGT'END+8+C'"
-const other_batch = "CMF!^|~MSG|C~DAT~VSL~POL~POD~CON~WGT~END|8|C~FIN|1~"
+const bare_c = bare_message("C")
+const other_batch_c = other_batch("C")
 
 test "after a batch that breaks off inside a message, one with another terminator is read" {
-  expect check("{usual}MSG+B'DAT'{other_batch}") == [
+  expect check("{usual_header}MSG+B'DAT'{other_batch_c}") == [
     "refused message=1.1 ref=B problem=missing-segment expected=END byte=17 segment=3 element=0 component=1",
     "broken batch=1 accepted=0 refused=1 problem=missing-segment expected=FIN byte=17 element=0 component=1",
     "accepted message=2.1 ref=C vessels=1 containers=1 goods=0",
@@ -17,7 +18,7 @@ test "after a batch that breaks off inside a message, one with another terminato
 }
 
 test "after a batch that breaks off inside a message, the next has its own escape character" {
-  expect check("{usual}MSG+B'CMF!:+'MSG+C'DAT'VSL'POL'POD'CON+1!'WGT'END+8+C'FIN+1'") == [
+  expect check("{usual_header}MSG+B'CMF!:+'MSG+C'DAT'VSL'POL'POD'CON+1!'WGT'END+8+C'FIN+1'") == [
     "refused message=1.1 ref=B problem=missing-segment expected=END byte=13 segment=2 element=0 component=1",
     "broken batch=1 accepted=0 refused=1 problem=missing-segment expected=FIN byte=13 element=0 component=1",
     "refused message=2.1 ref=C problem=missing-segment expected=WGT byte=53 segment=7 element=0 component=1 in=vessel:1/container:1",
@@ -26,7 +27,7 @@ test "after a batch that breaks off inside a message, the next has its own escap
 }
 
 test "a closed message that holds a FIN and a header doesn't spoil the next" {
-  expect check("{usual}MSG+B'FIN+1'CMF+:?'END+4+B'{good}FIN+2'") == [
+  expect check("{usual_header}MSG+B'FIN+1'CMF+:?'END+4+B'{bare_c}FIN+2'") == [
     "refused message=1.1 ref=B problem=missing-segment expected=END byte=13 segment=2 element=0 component=1",
     "accepted message=1.2 ref=C vessels=1 containers=1 goods=0",
     "closed batch=1 accepted=1 refused=1",
@@ -35,7 +36,7 @@ test "a closed message that holds a FIN and a header doesn't spoil the next" {
 
 test "any number of blanks may come between a header in a message and its MSG" {
   blanks = "\r\n \t".repeat(each(0, 10, 1000))
-  expect check("{usual}MSG+B'DAT'VSL'\n{usual}{blanks}{good}FIN+1'") == [
+  expect check("{usual_header}MSG+B'DAT'VSL'\n{usual_header}{blanks}{bare_c}FIN+1'") == [
     "refused message=1.1 ref=B problem=missing-segment expected=END byte=22 segment=4 element=0 component=1 in=vessel:1",
     "broken batch=1 accepted=0 refused=1 problem=missing-segment expected=FIN byte=22 element=0 component=1",
     "accepted message=2.1 ref=C vessels=1 containers=1 goods=0",
@@ -44,7 +45,7 @@ test "any number of blanks may come between a header in a message and its MSG" {
 }
 
 test "a header in a message only starts a batch if the MSG after it has its separators" {
-  expect check("{usual}MSG+B'CMF!^|~MSG+X'END+3+B'{good}MSG+D'FIN+3'{other_batch}") == [
+  expect check("{usual_header}MSG+B'CMF!^|~MSG+X'END+3+B'{bare_c}MSG+D'FIN+3'{other_batch_c}") == [
     "refused message=1.1 ref=B problem=unknown-tag byte=13 segment=2 element=0 component=1",
     "accepted message=1.2 ref=C vessels=1 containers=1 goods=0",
     "refused message=1.3 ref=D problem=missing-segment expected=END byte=78 segment=2 element=0 component=1",
@@ -55,7 +56,7 @@ test "a header in a message only starts a batch if the MSG after it has its sepa
 }
 
 test "a FIN that has lost its terminator doesn't hide the next batch" {
-  expect check("{usual}{good}FIN+1\n{other_batch}") == [
+  expect check("{usual_header}{bare_c}FIN+1\n{other_batch_c}") == [
     "accepted message=1.1 ref=C vessels=1 containers=1 goods=0",
     "broken batch=1 accepted=1 refused=0 problem=cut-short byte=51 element=1 component=1",
     "accepted message=2.1 ref=C vessels=1 containers=1 goods=0",
@@ -64,14 +65,14 @@ test "a FIN that has lost its terminator doesn't hide the next batch" {
 }
 
 test "a header in a FIN starts a batch even after an escape character, and with no MSG" {
-  expect check("{usual}FIN+0?{usual}FIN+0'") == [
+  expect check("{usual_header}FIN+0?{usual_header}FIN+0'") == [
     "broken batch=1 accepted=0 refused=0 problem=cut-short byte=13 element=1 component=1",
     "closed batch=2 accepted=0 refused=0",
   ]
 }
 
 test "a FIN that only holds the start of a header ends at its terminator" {
-  expect check("{usual}FIN+{each("C", "CMF", "CMF1", "CMF??")}'\n{usual}FIN+0'") == [
+  expect check("{usual_header}FIN+{each("C", "CMF", "CMF1", "CMF??")}'\n{usual_header}FIN+0'") == [
     "broken batch=1 accepted=0 refused=0 problem=wrong-count expected=0 byte=11 element=1 component=1",
     "closed batch=2 accepted=0 refused=0",
   ]
@@ -82,14 +83,8 @@ test "a header isn't seen in a FIN that's inside a message, or that has lost its
     ("MSG+B'FIN+1", "cut-short byte=69 element=1"),
     ("FIN", "missing-segment expected=FIN byte=61 element=0"),
   )
-  expect check("{usual}{start}{other_batch}")[1..]
+  expect check("{usual_header}{start}{other_batch_c}")[1..]
     == ["broken batch=1 accepted=0 refused=1 problem={fault} component=1"]
-}
-
-fn without_numbers(lines: [Text]) -> List<Text> {
-  lines.map(line => {
-    line.words().filter(word => word.cut('=').0 is not "message" | "batch").join(" ")
-  })
 }
 
 // The lines that two transfers get in runs of their own.
@@ -149,13 +144,14 @@ test "a header in a message is judged as the model does, whatever follows it" (s
 }
 
 test "inside a message, a header isn't seen in the middle of a segment, or with no MSG after it" {
-  expect check("{usual}MSG+B'{each("DAT+20270107x", "CMF!^|~FIN|0~")}{other_batch}")[1..] == [
-    "broken batch=1 accepted=0 refused=1 problem=missing-segment expected=FIN byte=77 element=0 component=1",
-  ]
+  expect check("{usual_header}MSG+B'{each("DAT+20270107x", "CMF!^|~FIN|0~")}{other_batch_c}")[1..]
+    == [
+      "broken batch=1 accepted=0 refused=1 problem=missing-segment expected=FIN byte=77 element=0 component=1",
+    ]
 }
 
 test "a FIN in a message doesn't end its batch if the header after it has no MSG" {
-  expect check("{usual}MSG+B'FIN+1'{usual}")[1..] == [
+  expect check("{usual_header}MSG+B'FIN+1'{usual_header}")[1..] == [
     "broken batch=1 accepted=0 refused=1 problem=missing-segment expected=FIN byte=26 element=0 component=1",
   ]
 }
@@ -184,18 +180,25 @@ test "a mark starts a batch exactly where its header would, and changes no verdi
 }
 
 test "that holds after every byte of a batch" {
-  first = "{usual}{good}'FIN+1'{usual}MSG+B' NTE+?''{usual}END'FIN+??1' x"
+  first = "{usual_header}{bare_c}'FIN+1'{usual_header}MSG+B' NTE+?''{usual_header}END'FIN+??1' x"
   cut = first[..each(7..=first.size)]
-  for second in [other_batch, "{usual}\r\n{good}FIN+1'", "{usual}FIN+0'"] {
+  for second in [other_batch_c, "{usual_header}\r\n{bare_c}FIN+1'", "{usual_header}FIN+0'"] {
     expect_mark_harmless(cut, second)
   }
 }
 
 test "a mark, or part of one, is judged as the model does, whatever is around it" {
-  before = each("", usual, "{usual}MSG+B'", "{usual}MSG+B'{usual}", "{usual}FIN+0", "{usual}FIN+0'")
+  before = each(
+    "",
+    usual_header,
+    "{usual_header}MSG+B'",
+    "{usual_header}MSG+B'{usual_header}",
+    "{usual_header}FIN+0",
+    "{usual_header}FIN+0'",
+  )
   for size in 1..=3 {
     for after in ["", " ", "\n", "'", mark, "C", "CMF?:+"] {
-      for next in ["", good, other_batch] {
+      for next in ["", bare_c, other_batch_c] {
         input = concat([before, mark.bytes[..size], after, next])
         expect check(input) == model.expected_lines(input)
       }

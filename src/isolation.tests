@@ -1,26 +1,17 @@
 // Rule 3 in NOTES.md: a fault inside one properly closed message never causes the next to be
 // refused. These tests use neither the model nor the checker to say where a message stops, and
 // every input has to give an exact answer, whether or not the rule covers it.
-import ./helpers { check }
+import ./helpers { bare_a, bare_message, check, other_batch, usual_header, verdicts }
 import ./maker { Maker }
 import ./model { mark }
 
-const usual = "CMF?:+'"
 const blanks = ascii_set(" \t\r\n")
-const good = "MSG+A'DAT'VSL'POL'POD'CON'WGT'END+8+A'"
-const accepted = "accepted ref=A vessels=1 containers=1 goods=0"
+const accepted_a = "accepted ref=A vessels=1 containers=1 goods=0"
 
-// A sound message that can be told from `good`, and a batch of it with other separators.
-const next = "MSG+Z'DAT'VSL'POL'POD'CON'WGT'END+8+Z'"
-const other_batch = "CMF\\^|~MSG|Z~DAT~VSL~POL~POD~CON~WGT~END|8|Z~FIN|1~"
-const next_accepted = "accepted ref=Z vessels=1 containers=1 goods=0"
-
-// The lines about messages, without their numbers.
-fn verdicts(input: [u8]) -> List<Text> {
-  check(input)
-    .filter(line => line.contains(" message="))
-    .map(line => line.words().filter(word => not word.starts_with("message=")).join(" "))
-}
+// A sound message that can be told from `bare_a`, and a batch of it with other separators.
+const bare_z = bare_message("Z")
+const other_batch_z = other_batch("Z", escape: "\\")
+const accepted_z = "accepted ref=Z vessels=1 containers=1 goods=0"
 
 // Where a message stops, as an offset in its own bytes.
 type Ending =
@@ -94,7 +85,7 @@ const hard_parts: List<Text> = [
   "",
   "FIN+1'",
   "FIN",
-  usual,
+  usual_header,
   "CMF+:?'",
   "CMF!^|~",
   "END'",
@@ -112,8 +103,8 @@ test "that holds for any three stray parts of an envelope, before or inside its 
   set_time_limit(120s)
   stray = each(hard_parts) + each(hard_parts)
   for last in hard_parts {
-    expect_isolated(usual, "MSG+B'{stray}{last}END+1+B'", good)
-    expect_isolated(usual, "MSG+B'END+1+B{stray}{last}'", good)
+    expect_isolated(usual_header, "MSG+B'{stray}{last}END+1+B'", bare_a)
+    expect_isolated(usual_header, "MSG+B'END+1+B{stray}{last}'", bare_a)
   }
 }
 
@@ -124,21 +115,21 @@ test "no one byte or stray part gets the next message refused, unless it escapes
   for byte in 0..256 { strays.push([u8(byte)]) }
 
   // Each goes before any byte, or in place of any but the last.
-  at = each(0..good.size)
-  rest = good.bytes[at + each(0..=Int(at < good.size - 1))..]
+  at = each(0..bare_a.size)
+  rest = bare_a.bytes[at + each(0..=Int(at < bare_a.size - 1))..]
   for stray in strays {
     // Before the first byte, a whole FIN or header isn't inside the message. It's a real one.
     if at == 0 and (stray == "FIN+1'".bytes or is_header(stray)) { continue }
 
-    damaged = concat([good.bytes[..at], stray, rest])
-    is_next_accepted = verdicts(concat([usual, damaged, next])).last() == next_accepted
+    damaged = concat([bare_a.bytes[..at], stray, rest])
+    is_next_accepted = verdicts(concat([usual_header, damaged, bare_z])).last() == accepted_z
     expect is_next_accepted == (not damaged.ends_with("?'"))
-    expect verdicts(concat([usual, damaged, "FIN+1'", other_batch])).last() == next_accepted
+    expect verdicts(concat([usual_header, damaged, "FIN+1'", other_batch_z])).last() == accepted_z
   }
 }
 
 test "an END whose terminator is escaped takes in the next MSG, and no more" {
-  expect check("{usual}{good.replace("8+A'", "8+A?'")}{good}{good}FIN+3'") == [
+  expect check("{usual_header}{bare_a.replace("8+A'", "8+A?'")}{bare_a}{bare_a}FIN+3'") == [
     "refused message=1.1 ref=A problem=extra-value byte=49 segment=8 element=3 component=1",
     "refused message=1.2 problem=missing-segment expected=MSG byte=52 segment=1 element=0 component=1",
     "accepted message=1.3 ref=A vessels=1 containers=1 goods=0",
@@ -147,20 +138,20 @@ test "an END whose terminator is escaped takes in the next MSG, and no more" {
 }
 
 test "an END that ends in an escaped escape character is properly closed" {
-  expect verdicts("{usual}{good.replace("8+A'", "8+A??'")}{good}")[1..] == [accepted]
+  expect verdicts("{usual_header}{bare_a.replace("8+A'", "8+A??'")}{bare_a}")[1..] == [accepted_a]
 }
 
 test "with or without a segment between them, a FIN and a header are only faults" {
   between = each("", "'", "NTE'", "XYZ'", "MSG+C'")
-  expect verdicts("{usual}MSG+B'FIN+1'{between}CMF+:?'END+4+B'{good}").last() == accepted
+  expect verdicts("{usual_header}MSG+B'FIN+1'{between}CMF+:?'END+4+B'{bare_a}").last() == accepted_a
 }
 
 test "a FIN after a stray END is between messages, so it ends the batch" {
-  expect check("{usual}MSG+B'END+2+B'FIN+1'END+4+B'{good}")[1..]
+  expect check("{usual_header}MSG+B'END+2+B'FIN+1'END+4+B'{bare_a}")[1..]
     == ["closed batch=1 accepted=0 refused=1", "skipped problem=no-header byte=27"]
 }
 
 test "a header after a stray END is between messages, so it starts a batch" {
-  expect verdicts("{usual}MSG+B'END'CMF\\^|~'END+4+B'{good}")[1..]
+  expect verdicts("{usual_header}MSG+B'END'CMF\\^|~'END+4+B'{bare_a}")[1..]
     == ["refused problem=cut-short byte=71 segment=1 element=0 component=1"]
 }

@@ -1,9 +1,9 @@
-import ./syntax
+import ./helpers { syntax_of, usual_header }
 
 // The first fault in these segments, each of which starts at offset 0, as its problem, byte and
 // component. A weight is the goods' if it comes just after a GDS.
 fn fault_of(text: Str) -> (Problem, Int, Int)? {
-  usual = syntax.read_header("CMF?:+'") else panic("a good header was refused")
+  usual = syntax_of(usual_header)
   var ledger = Ledger(), owner = Loop.container
   for word in text.words() {
     var segment = Segment("{word}'", 0, usual, checks_values: true)

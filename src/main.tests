@@ -1,12 +1,11 @@
 // These tests run the real main on a simulated machine.
 import sim
 import server/scenarios { CommandResult, becomes_true, run_command, start_command }
-import ./helpers { check }
+import ./helpers { bare_a, bare_message, check, other_batch, valued_message }
 import ./maker { Maker }
 import ./model { mark }
 
 const sample: [u8] = embed "../samples/tangier.cmf"
-const message = "MSG+A'DAT'VSL'POL'POD'CON'WGT'END+8+A'"
 const accepted = "accepted message=1.1 ref=A vessels=1 containers=1 goods=0\n"
 
 fn with_tool(scene: fn()) {
@@ -33,14 +32,14 @@ test "the sample's three messages are judged separately" with scenarios {
 
 test "standard input with no fault exits with 0" with scenarios {
   with_tool(() => {
-    expect run_command(each("", "-"), input: "CMF?:+'{message}FIN+1'")
+    expect run_command(each("", "-"), input: "CMF?:+'{bare_a}FIN+1'")
       == CommandResult { stdout: "{accepted}closed batch=1 accepted=1 refused=0\n" }
   })
 }
 
 test "a fault outside any message exits with 1" with scenarios {
   with_tool(() => {
-    expect run_command("", input: each("", "CMF?:+'{message}", "CMF?:+'FIN+0'x")).exit_code == 1
+    expect run_command("", input: each("", "CMF?:+'{bare_a}", "CMF?:+'FIN+0'x")).exit_code == 1
   })
 }
 
@@ -49,7 +48,7 @@ test "every acknowledgment is written, in order, and any fault exits with 1" (se
   // The sound batches at the end make the input arrive in several pieces.
   var maker = Maker(seed)
   start = if seed % 4 == 0 { maker.batches() } else { maker.damaged(maker.batches()) }
-  input = concat([start, "CMF?:+'{message}FIN+1'".repeat(100)])
+  input = concat([start, "CMF?:+'{bare_a}FIN+1'".repeat(100)])
 
   lines = model.expected_lines(input)
   is_all_good = lines.all(line => line.starts_with("accepted ") or line.starts_with("closed "))
@@ -72,7 +71,7 @@ test "input that can't be read, or a wrong option, exits with 2" with scenarios 
 
 // Rule 13 in NOTES.md. test/changes.py has `<`, and changes of time and name.
 test "a file that changes size exits with 2, at whatever point of its reading" with scenarios {
-  batch = "CMF?:+'{message}FIN+1'"
+  batch = "CMF?:+'{bare_a}FIN+1'"
   (before, after) = (batch.repeat(100), batch.repeat(each(0, 1, 99, 101, 400)))
   operation = each(1..=15)
   with_tool(() => {
@@ -300,18 +299,12 @@ test "a message that breaks off names its container, unless it's in the CON" wit
   expect_run("--values", input, CommandResult { exit_code: 1, stdout })
 }
 
-// A message whose values meet the rules.
-fn manifest(reference: Str) -> Text {
-  "MSG+{reference}'DAT+20270107'VSL+9321483'POL+ESALG'POD+MAPTM'CON+CSQU3054383'WGT+2200:KG'"
-    + "END+8+{reference}'"
-}
-
-fn manifests(references: [Str]) -> Text {
-  references.map(reference => manifest(reference)).join("")
+fn valued_messages(references: [Str]) -> Text {
+  references.map(reference => valued_message(reference)).join("")
 }
 
 test "a message with the reference of the one before it is refused" with scenarios {
-  input = "CMF?:+'{manifests(["A1", "A1", "A2"])}FIN+3'"
+  input = "CMF?:+'{valued_messages(["A1", "A1", "A2"])}FIN+3'"
   stdout = """
     accepted message=1.1 ref=A1 vessels=1 containers=1 goods=0
     refused message=1.2 ref=A1 problem=repeated-reference byte=100 segment=1 element=1 component=1
@@ -323,7 +316,7 @@ test "a message with the reference of the one before it is refused" with scenari
 }
 
 test "without the option, a message may be sent twice" with scenarios {
-  input = "CMF?:+'{manifests(["A1", "A1", "A2"])}FIN+3'"
+  input = "CMF?:+'{valued_messages(["A1", "A1", "A2"])}FIN+3'"
   stdout = """
     accepted message=1.1 ref=A1 vessels=1 containers=1 goods=0
     accepted message=1.2 ref=A1 vessels=1 containers=1 goods=0
@@ -335,8 +328,9 @@ test "without the option, a message may be sent twice" with scenarios {
 }
 
 test "a reference may come back later, and a third copy in a row is refused too" with scenarios {
-  unlike = manifest("A1").replace("20270107", "20270108").replace("CSQU3054383", "ATLU1234561")
-  input = "CMF?:+'{manifests(["A1", "A2", "A1"])}{unlike}{manifest("A1")}FIN+5'"
+  unlike =
+    valued_message("A1").replace("20270107", "20270108").replace("CSQU3054383", "ATLU1234561")
+  input = "CMF?:+'{valued_messages(["A1", "A2", "A1"])}{unlike}{valued_message("A1")}FIN+5'"
   stdout = """
     accepted message=1.1 ref=A1 vessels=1 containers=1 goods=0
     accepted message=1.2 ref=A2 vessels=1 containers=1 goods=0
@@ -352,7 +346,7 @@ test "a reference may come back later, and a third copy in a row is refused too"
 test "references are compared byte for byte, without escape characters" with scenarios {
   long = "R".repeat(34)
   input = "CMF?:+'"
-    + manifests(["A1", "a1", "a", "a1", "{long}1", "{long}2", "{long}2", "?+7 ??", "?+7 ??"])
+    + valued_messages(["A1", "a1", "a", "a1", "{long}1", "{long}2", "{long}2", "?+7 ??", "?+7 ??"])
     + "FIN+9'"
   stdout = """
     accepted message=1.1 ref=A1 vessels=1 containers=1 goods=0
@@ -371,9 +365,9 @@ test "references are compared byte for byte, without escape characters" with sce
 }
 
 test "a repeat comes after any other fault in its MSG, and before any later one" with scenarios {
-  late_faults = manifest("A1").replace("20270107", "20271345").replace("END+8", "END+9")
-  early_fault = manifest("A2").replace("MSG+A2", "MSG+A2+X")
-  input = "CMF?:+'{manifest("A1")}{late_faults}{manifest("A2")}{early_fault}FIN+4'"
+  late_faults = valued_message("A1").replace("20270107", "20271345").replace("END+8", "END+9")
+  early_fault = valued_message("A2").replace("MSG+A2", "MSG+A2+X")
+  input = "CMF?:+'{valued_message("A1")}{late_faults}{valued_message("A2")}{early_fault}FIN+4'"
   stdout = """
     accepted message=1.1 ref=A1 vessels=1 containers=1 goods=0
     refused message=1.2 ref=A1 problem=repeated-reference byte=100 segment=1 element=1 component=1
@@ -386,8 +380,9 @@ test "a repeat comes after any other fault in its MSG, and before any later one"
 }
 
 test "a reference may come back at the start of the next batch" with scenarios {
-  other = manifest("A1").replace(":", "^").replace("+", "|").replace("'", "~")
-  input = "CMF?:+'{manifest("A1")}FIN+1'CMF\\^|~{other}CMF?:+'{manifests(["A1", "A1"])}FIN+2'"
+  other = valued_message("A1").replace(":", "^").replace("+", "|").replace("'", "~")
+  input =
+    "CMF?:+'{valued_message("A1")}FIN+1'CMF\\^|~{other}CMF?:+'{valued_messages(["A1", "A1"])}FIN+2'"
   stdout = """
     accepted message=1.1 ref=A1 vessels=1 containers=1 goods=0
     closed batch=1 accepted=1 refused=0
@@ -402,7 +397,7 @@ test "a reference may come back at the start of the next batch" with scenarios {
 }
 
 test "a repeat with no END is still a repeat, unless its MSG is cut short" with scenarios {
-  input = "CMF?:+'{manifest("A1")}MSG+A1'DAT+20270107'{manifest("A2")}MSG+A2"
+  input = "CMF?:+'{valued_message("A1")}MSG+A1'DAT+20270107'{valued_message("A2")}MSG+A2"
   stdout = """
     accepted message=1.1 ref=A1 vessels=1 containers=1 goods=0
     refused message=1.2 ref=A1 problem=repeated-reference byte=100 segment=1 element=1 component=1
@@ -414,10 +409,8 @@ test "a repeat with no END is still a repeat, unless its MSG is cut short" with 
   expect_run("--values", input, CommandResult { exit_code: 1, stdout })
 }
 
-const other_batch = "CMF!^|~MSG|B~DAT~VSL~POL~POD~CON~WGT~END|8|B~FIN|1~"
-
 test "a marked transfer is read after one with no FIN" with scenarios {
-  input = "CMF?:+'{message}{mark}{other_batch}"
+  input = "CMF?:+'{bare_a}{mark}{other_batch("B")}"
   stdout = """
     accepted message=1.1 ref=A vessels=1 containers=1 goods=0
     broken batch=1 accepted=1 refused=0 problem=missing-segment expected=FIN byte=45 element=0 component=1
@@ -430,7 +423,7 @@ test "a marked transfer is read after one with no FIN" with scenarios {
 }
 
 test "a marked transfer has its own separators after a FIN that's inside a message" with scenarios {
-  input = "CMF?:+'{message}'FIN+1'{mark}CMF!:+'MSG+C'DAT'VSL'POL'POD'CON+1!'WGT'END+8+C'FIN+1'"
+  input = "CMF?:+'{bare_a}'FIN+1'{mark}CMF!:+'MSG+C'DAT'VSL'POL'POD'CON+1!'WGT'END+8+C'FIN+1'"
   stdout = """
     accepted message=1.1 ref=A vessels=1 containers=1 goods=0
     refused message=1.2 problem=missing-segment expected=MSG byte=45 segment=1 element=0 component=1
@@ -444,7 +437,7 @@ test "a marked transfer has its own separators after a FIN that's inside a messa
 }
 
 test "a marked header inside a message starts a batch if its MSG follows" with scenarios {
-  input = "CMF?:+'MSG+A'DAT'\r\n{mark}CMF?:+'\r\nMSG+D'DAT'FIN+1'\r\n{mark}{other_batch}"
+  input = "CMF?:+'MSG+A'DAT'\r\n{mark}CMF?:+'\r\nMSG+D'DAT'FIN+1'\r\n{mark}{other_batch("B")}"
   stdout = """
     refused message=1.1 ref=A problem=missing-segment expected=END byte=19 segment=3 element=0 component=1
     broken batch=1 accepted=0 refused=1 problem=missing-segment expected=FIN byte=19 element=0 component=1
@@ -460,7 +453,7 @@ test "a marked header inside a message starts a batch if its MSG follows" with s
 }
 
 test "a marked header needs no MSG in a FIN, but in a message it does" with scenarios {
-  input = "CMF?:+'MSG+A'{mark}CMF+:?'END+3+A'{message.replace("+A", "+D")}FIN+2{mark}{other_batch}"
+  input = "CMF?:+'MSG+A'{mark}CMF+:?'END+3+A'{bare_message("D")}FIN+2{mark}{other_batch("B")}"
   stdout = """
     refused message=1.1 ref=A problem=unknown-tag byte=13 segment=2 element=0 component=1
     accepted message=1.2 ref=D vessels=1 containers=1 goods=0
@@ -474,9 +467,9 @@ test "a marked header needs no MSG in a FIN, but in a message it does" with scen
 }
 
 test "a sound copy is accepted after one that lost its END, but only once" with scenarios {
-  unclosed = manifest("A1").replace("END+8+A1'", "")
-  input =
-    "CMF?:+'{unclosed}NTE+OK?'END+9+A1'{manifests(["A1", "A1"])}{unclosed}{manifest("A1")}FIN+5'"
+  a1 = valued_message("A1")
+  unclosed = a1.replace("END+8+A1'", "")
+  input = "CMF?:+'{unclosed}NTE+OK?'END+9+A1'{a1}{a1}{unclosed}{a1}FIN+5'"
   stdout = """
     refused message=1.1 ref=A1 problem=missing-segment expected=END byte=104 segment=9 element=0 component=1 in=vessel:1/container:1 con=CSQU3054383
     accepted message=1.2 ref=A1 vessels=1 containers=1 goods=0
@@ -490,7 +483,7 @@ test "a sound copy is accepted after one that lost its END, but only once" with 
 }
 
 test "a transfer that's cut in its first message is accepted when it's sent again" with scenarios {
-  input = "CMF?:+'MSG+A1'DAT+20270107'VSL+932CMF?:+'{manifest("A1")}FIN+1'"
+  input = "CMF?:+'MSG+A1'DAT+20270107'VSL+932CMF?:+'{valued_message("A1")}FIN+1'"
   stdout = """
     refused message=1.1 ref=A1 problem=bad-value byte=31 segment=3 element=1 component=1 in=vessel:1
     accepted message=1.2 ref=A1 vessels=1 containers=1 goods=0
@@ -501,8 +494,8 @@ test "a transfer that's cut in its first message is accepted when it's sent agai
 }
 
 test "doubled terminators and a doubled END don't let a copy through" with scenarios {
-  a1 = manifest("A1")
-  input = "CMF?:+'{a1}'{a1}END+8+A1'''{a1}{manifest("A2")}FIN+4'"
+  a1 = valued_message("A1")
+  input = "CMF?:+'{a1}'{a1}END+8+A1'''{a1}{valued_message("A2")}FIN+4'"
   stdout = """
     accepted message=1.1 ref=A1 vessels=1 containers=1 goods=0
     refused message=1.2 problem=missing-segment expected=MSG byte=96 segment=1 element=0 component=1
@@ -518,8 +511,8 @@ test "doubled terminators and a doubled END don't let a copy through" with scena
 }
 
 test "any other message that lacks its MSG lets a reference come back" with scenarios {
-  (a1, a2) = (manifest("A1"), manifest("A2"))
-  nameless = manifest("B1").replace("MSG+B1'", "")
+  (a1, a2) = (valued_message("A1"), valued_message("A2"))
+  nameless = valued_message("B1").replace("MSG+B1'", "")
   input = "CMF?:+'{a1}{nameless}{a1}{a2.replace("END+8", "END+9")}'{a2}FIN+5'"
   stdout = """
     accepted message=1.1 ref=A1 vessels=1 containers=1 goods=0

@@ -1,8 +1,8 @@
 import ./faults { Problem }
-import ./syntax
+import ./helpers { syntax_of, usual_header }
 
 fn message_of(text: Str) -> Message {
-  usual = syntax.read_header("CMF?:+'") else panic("a good header was refused")
+  usual = syntax_of(usual_header)
   var message: Message? = none, at = 0
   while at < text.size {
     var segment = Segment(text.bytes[at..], at, usual)
@@ -66,7 +66,7 @@ test "a message that isn't closed is refused" {
 
 // Its claims would hold if it took nothing, and the program would then only be slower.
 test "the fast path takes clean segments, and stops at the first that needs the slow path" {
-  usual = syntax.read_header("CMF?:+'") else panic("a good header was refused")
+  usual = syntax_of(usual_header)
   run = "DAT+1:2'\n VSL+{"L?'ATLAS??".repeat(9)}'POL'GDS'POD'"
   next = each("END+7+A'", "MSG+B'", "FIN+1'", "XYZ'", "NTE+?x'", "NTE+\0'", "NTE+")
   var message = message_of("MSG+A'")

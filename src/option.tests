@@ -1,11 +1,10 @@
 // What `--values` changes and what it leaves alone, on whole inputs.
-import ./helpers { check, check_in_pieces, field }
+import ./helpers { check, check_in_pieces, field, usual_header, verdicts }
 import ./maker { Maker }
 import ./model
 
-const header = "CMF?:+'"
-
-const good = "MSG+A'DAT+20280229'VSL+9321483'POL+MACAS'POD+MACA2'CON+CSQU3054383'"
+// A sound message whose values are each one slip from being refused.
+const borderline = "MSG+A'DAT+20280229'VSL+9321483'POL+MACAS'POD+MACA2'CON+CSQU3054383'"
   + "GDS'WGT+1.5:T'WGT+1500:KG'END+10+A'"
 
 test "values are judged as the model does, in pieces of any size" (seed: u32, piece_size: u8) {
@@ -21,17 +20,24 @@ test "values are judged as the model does, in pieces of any size" (seed: u32, pi
 
 test "a message with one byte added, changed or dropped is judged as the model does" {
   set_time_limit(120s)
-  at = each(0..good.size)
-  rest = good[at + each(0, 1)..]
+  at = each(0..borderline.size)
+  rest = borderline[at + each(0, 1)..]
   for stray in ["", "\0"] + "/ 0 1 2 9 : @ A J S Z [ a . + ' ? ?: ?+".words().list() {
-    input = "{header}{good[..at]}{stray}{rest}{good}FIN+2'"
+    input = "{usual_header}{borderline[..at]}{stray}{rest}{borderline}FIN+2'"
     expect check(input, values: true) == model.expected_lines(input, values: true)
   }
 }
 
 test "a message that breaks off anywhere is judged as the model does, whatever comes next" {
-  start = header + good[..each(0..good.size)]
-  for next in ["", good, "FIN+1'", "{header} \n{good}", "{header} \nEND'", "CON+MSCU1234566'"] {
+  start = usual_header + borderline[..each(0..borderline.size)]
+  for next in [
+    "",
+    borderline,
+    "FIN+1'",
+    "{usual_header} \n{borderline}",
+    "{usual_header} \nEND'",
+    "CON+MSCU1234566'",
+  ] {
     expect check(start + next, values: true) == model.expected_lines(start + next, values: true)
   }
 }
@@ -73,9 +79,7 @@ test "the option only adds refusals for values, and moves no message or batch" (
 }
 
 fn last_verdict(input: [u8]) -> Text {
-  line = check(input, values: true).last_where(line => line.contains(" message="))
-    else panic("there's no message")
-  line.words().filter(word => not word.starts_with("message=")).join(" ")
+  verdicts(input, values: true).last() else panic("there's no message")
 }
 
 test "no port, weight or container is carried into the next message or batch" (seed: u32) {

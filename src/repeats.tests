@@ -1,15 +1,12 @@
 // Which messages `--values` refuses as repeats, where faulty ones come among them.
 import random
-import ./helpers { check, field }
+import ./helpers { check, field, message_lines, usual_header, valued_body, valued_message }
 import ./maker { Maker }
 import ./model
 
-const header = "CMF?:+'"
-const body = "DAT+20270107'VSL+9321483'POL+ESALG'POD+MAPTM'CON+CSQU3054383'WGT+2200:KG'"
-
-const a = "MSG+A'{body}END+8+A'"
-const b = a.replace("+A'", "+B'")
-const unclosed_a = "MSG+A'{body}"
+const a = valued_message("A")
+const b = valued_message("B")
+const unclosed_a = "MSG+A'{valued_body}"
 const a_with_extra = a.replace("MSG+A", "MSG+A+X")
 
 // Each of these is properly closed.
@@ -32,43 +29,41 @@ const nameless: List<Text> = [
 
 const repeat = "repeated-reference"
 
-fn message_lines(messages: Str) -> List<Text> {
-  check(header + messages, values: true).filter(line => line.contains(" message="))
-}
-
 // A message's problem, or else "accepted".
-fn verdict_in(line: Text) -> Text { field(line, "problem") else "accepted" }
+fn outcome_in(line: Text) -> Text { field(line, "problem") else "accepted" }
 
-fn verdicts(messages: Str) -> List<Text> { message_lines(messages).map(verdict_in) }
+fn outcomes(messages: Str) -> List<Text> {
+  message_lines(usual_header + messages, values: true).map(outcome_in)
+}
 
 test "a corrected message is accepted after its faulty, properly closed copy, but only once" {
   faulty = each(faulty_as + nameless)
-  [own] = verdicts(faulty) else panic("one message gets one line")
+  [own] = outcomes(faulty) else panic("one message gets one line")
   expect own != "accepted"
-  expect verdicts("{faulty}{faulty}{a}{a}") == [own, own, "accepted", repeat]
+  expect outcomes("{faulty}{faulty}{a}{a}") == [own, own, "accepted", repeat]
 }
 
 test "a faulty copy doesn't let a third one through" {
   faulty = each(faulty_as)
-  expect verdicts("{a}{faulty}{a}")
+  expect outcomes("{a}{faulty}{a}")
     == ["accepted", if faulty == a_with_extra { "extra-value" } else { repeat }, repeat]
 }
 
 test "a fault in the message between doesn't stop a reference from coming back" {
   between = each(faulty_as.map(faulty => faulty.replace("MSG+A", "MSG+C")) + nameless)
-  expect verdicts("{a}{between}{a}")[2..] == ["accepted"]
+  expect outcomes("{a}{between}{a}")[2..] == ["accepted"]
 }
 
 test "a message that never got its END only makes the next a repeat if it was one itself" {
   unclosed = unclosed_a + each("", "FIN+1'")
-  expect verdicts("{unclosed}{a}{a}{b}") == ["missing-segment", "accepted", repeat, "accepted"]
-  expect verdicts("{a}{unclosed}{a}") == ["accepted", repeat, repeat]
-  expect verdicts("MSG+A+X'{a}") == ["extra-value", "accepted"]
+  expect outcomes("{unclosed}{a}{a}{b}") == ["missing-segment", "accepted", repeat, "accepted"]
+  expect outcomes("{a}{unclosed}{a}") == ["accepted", repeat, repeat]
+  expect outcomes("MSG+A+X'{a}") == ["extra-value", "accepted"]
 }
 
 test "a header in a message forgets the reference only if it starts a batch" {
-  expect verdicts("{a}MSG+A'{header}\n{a}") == ["accepted", repeat, "accepted"]
-  expect verdicts("{a}MSG+A'{header}\n'END'{a}") == ["accepted", repeat, repeat]
+  expect outcomes("{a}MSG+A'{usual_header}\n{a}") == ["accepted", repeat, "accepted"]
+  expect outcomes("{a}MSG+A'{usual_header}\n'END'{a}") == ["accepted", repeat, repeat]
 }
 
 // Rule 12 in NOTES.md, without the model.
@@ -85,7 +80,7 @@ fn expect_repeats_are_booked(lines: [Text]) {
 test "however copies are damaged, none is a repeat until one has been accepted" (seed: u32) {
   var maker = Maker(seed)
   for _ in 0..10 {
-    input = concat([header, maker.damaged(a), maker.damaged(a), a, maker.damaged(b), b])
+    input = concat([usual_header, maker.damaged(a), maker.damaged(a), a, maker.damaged(b), b])
     expect_repeats_are_booked(check(input, values: true))
   }
 }
@@ -93,9 +88,11 @@ test "however copies are damaged, none is a repeat until one has been accepted" 
 // Each of these is an empty segment or an END.
 const strays: List<Text> = ["'", "\r\n'", "END'", "END+8+A'", "END+?'+\0+x'"]
 
-// The verdicts of all but the messages that lack their MSG.
-fn named_verdicts(messages: Str) -> List<Text> {
-  message_lines(messages).filter(line => field(line, "expected") != "MSG").map(verdict_in)
+// The outcomes of all but the messages that lack their MSG.
+fn named_outcomes(messages: Str) -> List<Text> {
+  message_lines(usual_header + messages, values: true)
+    .filter(line => field(line, "expected") != "MSG")
+    .map(outcome_in)
 }
 
 // Rule 10 in NOTES.md, without the model.
@@ -108,25 +105,27 @@ test "no run of terminators and ENDs between messages changes what's booked" (se
     for _ in 0..rng.below(5) { padded += strays[rng.below(strays.size)] }
   }
 
-  expect named_verdicts(padded) == named_verdicts(plain)
+  expect named_outcomes(padded) == named_outcomes(plain)
 }
 
 test "any other segment among them lets a reference come back" {
-  other = each("DAT'", "NTE+x'", "XYZ'", "x'", "+'", "?''", "\0'", "END:'", "{header}'", "'FIN+1'")
+  other =
+    each("DAT'", "NTE+x'", "XYZ'", "x'", "+'", "?''", "\0'", "END:'", "{usual_header}'", "'FIN+1'")
   for before in ["", "'", "''", "END'"] {
     for after in ["", "'", "END'", "'END''"] {
-      expect named_verdicts("{a}{before}{other}{after}{a}{a}") == ["accepted", "accepted", repeat]
+      expect named_outcomes("{a}{before}{other}{after}{a}{a}") == ["accepted", "accepted", repeat]
     }
   }
 }
 
-const parts = [a, b, unclosed_a, "MSG+B'", "END'", "'", "FIN+1'{header}"] + faulty_as + nameless
+const parts =
+  [a, b, unclosed_a, "MSG+B'", "END'", "'", "FIN+1'{usual_header}"] + faulty_as + nameless
 
 test "any three messages are judged as the model does, and none is accepted twice in a row" {
   set_time_limit(120s)
   start = each(parts) + each(parts)
   for last in parts {
-    input = "{header}{start}{last}{a}"
+    input = "{usual_header}{start}{last}{a}"
     lines = check(input, values: true)
     expect lines == model.expected_lines(input, values: true)
 
@@ -147,7 +146,7 @@ test "what follows a faulty copy is judged as if it weren't there" {
   faulty = each(faulty_as)
   for next in parts {
     after = "{next}{a}"
-    rest = verdicts("{before}{faulty}{after}")[verdicts(before).size + 1..]
-    expect verdicts("{before}{after}") == verdicts(before) + rest
+    rest = outcomes("{before}{faulty}{after}")[outcomes(before).size + 1..]
+    expect outcomes("{before}{after}") == outcomes(before) + rest
   }
 }

@@ -1,6 +1,8 @@
+import ./helpers { syntax_of, usual_header }
+
 // Scans text that's at offset 100 of the input, in two pieces that may be divided anywhere.
 fn scanned(text: Str) -> Segment {
-  usual = syntax.read_header("CMF?:+'") else panic("a good header was refused")
+  usual = syntax_of(usual_header)
   cut = each(0..=text.size)
   var segment = Segment(text, 100, usual, checks_values: true)
   _ = segment.scan(text.bytes[..cut], usual)

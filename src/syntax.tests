@@ -1,5 +1,7 @@
+import ./helpers { syntax_of }
+
 test "each declared byte gets its class, and the rest keep theirs" {
-  syntax = read_header("CMF\\^|\nMSG") else panic("a good header was refused")
+  syntax = syntax_of("CMF\\^|\nMSG")
   expect "\\^|\n".bytes.map(byte => syntax.class_of(byte))
     == [:escape, :component, :element, :terminator]
   expect "?:+' A0é".bytes.all(byte => syntax.class_of(byte) == :plain)
@@ -29,8 +31,7 @@ test "so is the start of one that has a mark" {
 }
 
 test "the vector test agrees with the table, for every byte" {
-  syntax =
-    read_header(each("CMF?:+'", "CMF\t\r\n~", "CMF~|\t\n")) else panic("a good header was refused")
+  syntax = syntax_of(each("CMF?:+'", "CMF\t\r\n~", "CMF~|\t\n"))
   bytes = List.filled_by(256, i => u8(i))
   for byte in bytes {
     is_set = (syntax.stops(bytes, byte / 32 * 32) >> (byte % 32)) & 1 == 1
