@@ -299,7 +299,7 @@ one to be judged as if it weren't there. It tries every change of one byte in a 
 each case that NOTES.md says the rules leave out. src/handover.tests breaks a generated batch off
 between two segments or inside its `FIN`, and expects it and the next to get the lines that they get
 alone, with a byte-order mark between them or without.
-src/option.tests compares `--values` with the model, on generated values and on slips at each
+src/values_option.tests compares `--values` with the model, on generated values and on slips at each
 byte of a message, and compares the lines with the option and without it. src/repeats.tests puts
 sound, faulty and unclosed copies of a message in every order, three at a time, and puts generated runs of
 terminators and `END`s between messages.

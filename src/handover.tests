@@ -179,7 +179,7 @@ test "a mark starts a batch exactly where its header would, and changes no verdi
   }
 }
 
-test "that holds after every byte of a batch" {
+test "after any byte of a batch, a mark starts the next one exactly if its header would" {
   first = "{usual_header}{bare_c}'FIN+1'{usual_header}MSG+B' NTE+?''{usual_header}END'FIN+??1' x"
   cut = first[..each(7..=first.size)]
   for second in [other_batch_c, "{usual_header}\r\n{bare_c}FIN+1'", "{usual_header}FIN+0'"] {

@@ -99,7 +99,7 @@ const hard_parts: List<Text> = [
   mark,
 ]
 
-test "that holds for any three stray parts of an envelope, before or inside its END" {
+test "no three stray envelope parts, before or in a message's END, affect what follows it" {
   set_time_limit(120s)
   stray = each(hard_parts) + each(hard_parts)
   for last in hard_parts {

@@ -167,7 +167,7 @@ test "dates, check digits and ports are checked" with scenarios {
   expect_run("--values", input, CommandResult { exit_code: 1, stdout })
 }
 
-test "without the option, no value is checked and no container is named" with scenarios {
+test "without --values, no value is checked and no container is named" with scenarios {
   input = """
     CMF?:+'
     MSG+A'DAT+20271345'VSL'POL+MACAS'POD+MACAS'CON+XX'GDS'WGT+9:T'WGT+2:T'END+10+A'
@@ -315,7 +315,7 @@ test "a message with the reference of the one before it is refused" with scenari
   expect_run("--values", input, CommandResult { exit_code: 1, stdout })
 }
 
-test "without the option, a message may be sent twice" with scenarios {
+test "without --values, a message may be sent twice" with scenarios {
   input = "CMF?:+'{valued_messages(["A1", "A1", "A2"])}FIN+3'"
   stdout = """
     accepted message=1.1 ref=A1 vessels=1 containers=1 goods=0

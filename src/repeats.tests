@@ -108,7 +108,7 @@ test "no run of terminators and ENDs between messages changes what's booked" (se
   expect named_outcomes(padded) == named_outcomes(plain)
 }
 
-test "any other segment among them lets a reference come back" {
+test "a segment between copies that isn't empty or an END lets their reference come back" {
   other =
     each("DAT'", "NTE+x'", "XYZ'", "x'", "+'", "?''", "\0'", "END:'", "{usual_header}'", "'FIN+1'")
   for before in ["", "'", "''", "END'"] {

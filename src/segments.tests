@@ -94,6 +94,6 @@ test "a component of any length keeps its first 35 bytes" {
   expect segment.values[0].bytes() == "A".repeat(35).bytes and segment.fault is none
 }
 
-test "other segments may hold anything" {
+test "a segment with no value to check may have any elements and components" {
   expect scanned("NTE++::+{"ميناء طنجة".repeat(5)}+'").fault is none
 }

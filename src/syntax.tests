@@ -25,7 +25,7 @@ test "only the start of a header is worth waiting for" {
   expect not may_become_header(each("CON", "FIN+1'", "CMF?:+'"))
 }
 
-test "so is the start of one that has a mark" {
+test "after a mark too, only the start of a header is worth waiting for" {
   expect may_become_header("{mark}CMF?:+'".bytes[..each(0..marked_header_size)])
   expect not may_become_header(mark + each("'", " ", mark, "CON", "CMF?:+'"))
 }

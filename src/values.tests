@@ -49,7 +49,7 @@ test "an amount has one to six digits, and up to three places" {
   expect read_amount(text) == thousandths
 }
 
-test "nothing else is an amount" {
+test "an amount with a sign, a bare point, other bytes or too many digits is refused" {
   text = each("", ".", ".5", "5.", "0000001", "1.0000", "1.2.3", "-1", "+1", "1.-1", "1,5", "1e3")
   expect read_amount(text) is none
 }

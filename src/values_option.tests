@@ -49,7 +49,7 @@ const value_problems = "missing-value bad-value extra-value wrong-check-digit sa
 
 fn count_in(line: Str, name: Str) -> Int { field(line, name)?.to_int() else panic("no {name}") }
 
-test "the option only adds refusals for values, and moves no message or batch" (seed: u32) {
+test "--values only adds refusals for values, and moves no message or batch" (seed: u32) {
   var maker = Maker(seed, has_values: true)
   input = maker.damaged(maker.batches())
   (plain, strict) = (check(input), check(input, values: true))
@@ -103,7 +103,7 @@ test "no port, weight or container is carried into the next message or batch" (s
 }
 
 // The tests above would pass if the maker's messages were all refused for their dates.
-test "the generated messages get every kind of verdict" {
+test "the generated messages get every kind of verdict from --values" {
   var lines = List<Text>()
   for seed in 0..150 {
     var maker = Maker(u32(seed), has_values: true)
