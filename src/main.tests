@@ -70,6 +70,13 @@ test "input that can't be read, or a wrong option, exits with 2" with scenarios 
   })
 }
 
+test "a file that isn't there is named on standard error, and gets no lines" with scenarios {
+  stderr = "manifest-check: \"absent.cmf\": no such file or folder\n"
+  with_tool(() => {
+    expect run_command("absent.cmf") == CommandResult { exit_code: 2, stderr }
+  })
+}
+
 // Rule 13 in NOTES.md. test/changes.py has `<`, and changes of time and name.
 test "a file that changes size exits with 2, at whatever point of its reading" with scenarios {
   batch = "CMF?:+'{bare_a}FIN+1'"

@@ -173,3 +173,18 @@ test "any other message that lacks its MSG lets a reference come back" with scen
     """
   expect_run("--values", input, CommandResult { exit_code: 1, stdout })
 }
+
+test "a faulty END is stray, but a message that holds a FIN isn't" with scenarios {
+  a1 = valued_message("A1")
+  input = "CMF?:+'{a1}END+?x'{a1}'FIN+1'{a1}FIN+5'"
+  stdout = """
+    accepted message=1.1 ref=A1 vessels=1 containers=1 goods=0
+    refused message=1.2 problem=missing-segment expected=MSG byte=96 segment=1 element=0 component=1
+    refused message=1.3 ref=A1 problem=repeated-reference byte=107 segment=1 element=1 component=1
+    refused message=1.4 problem=missing-segment expected=MSG byte=192 segment=1 element=0 component=1
+    accepted message=1.5 ref=A1 vessels=1 containers=1 goods=0
+    closed batch=1 accepted=2 refused=3
+
+    """
+  expect_run("--values", input, CommandResult { exit_code: 1, stdout })
+}
