@@ -14,7 +14,7 @@ pub type Batch {
   pub readonly message: Message? = none,  // the one that's open
   accepted: Size = 0,
   refused: Size = 0,
-  pub readonly trailer: Segment? = none,  // the latest segment, if it's a FIN
+  pub readonly fin: Segment? = none,  // the latest segment, if it's a FIN
   // with `--values`, the reference that would make the next message a repeat
   barred: Value? = none,
   // the last acknowledgment that was sent, but for those of stray messages
@@ -64,19 +64,19 @@ pub fn Batch.new(number: Int, checks_values: Bool) -> Batch {
   Batch { number, checks_values }
 }
 
-// Whether its FIN has come, outside any message.
-pub fn Batch.is_closed(self) -> Bool { @message is none and @trailer is not none }
+// Whether a FIN has come outside any message. Even a wrong one ends the batch.
+pub fn Batch.has_ended(self) -> Bool { @message is none and @fin is not none }
 
 pub fn Batch.add(edit self, segment: Segment, emit: fn(Ack)) {
   // Whatever came before, an MSG starts a message afresh and an END leaves nothing of it behind,
   // but for the barred reference.
   claim if segment.tag == :opening { @message == Message(segment, @checks_values, @barred) }
   claim if segment.tag == :closing { @is_between_messages() }
-  claim @trailer == if segment.tag == :batch_end { segment } else { none }
+  claim @fin == if segment.tag == :fin { segment } else { none }
 
   // A message begins at an MSG, or at anything but a FIN when none is open. Any other segment
   // joins the open one.
-  spec begins = segment.tag == :opening or (old @message is none and segment.tag != :batch_end)
+  spec begins = segment.tag == :opening or (old @message is none and segment.tag != :fin)
   claim @begun() == (old self).begun() + Int(begins)
   claim if old @message is some(open) and segment.tag is not some(:opening | :closing) {
     @message is some(now)
@@ -85,8 +85,7 @@ pub fn Batch.add(edit self, segment: Segment, emit: fn(Ack)) {
       and now.is_stray == (open.is_stray and segment.is_empty())
       and now.entries == open.entries_with(segment)
       and now.tags
-        == open.tags
-          + [if segment.tag == :batch_end { none } else { messages.tag_if_flawless(segment) }]
+        == open.tags + [if segment.tag == :fin { none } else { messages.tag_if_faultless(segment) }]
   }
 
   // Each message that ends here is acknowledged once, with the next number.
@@ -139,12 +138,12 @@ pub fn Batch.add(edit self, segment: Segment, emit: fn(Ack)) {
     }
   }
 
-  @trailer = none
-  if segment.tag == :batch_end {
+  @fin = none
+  if segment.tag == :fin {
     // This refuses an open message but leaves it open, since the FIN may be a stray one, with the
     // message's END and more messages to come. What follows will tell.
-    if edit @message is some(open) { open.add_batch_end(segment) }
-    @trailer = segment
+    if edit @message is some(open) { open.add_fin(segment) }
+    @fin = segment
     return
   }
 
@@ -165,14 +164,14 @@ pub fn Batch.add_run(edit self, bytes: [u8], offset: Size, separators: Syntax) -
   claim if segments.read_tag(bytes, separators) == :closing { result == 0 and self == old self }
 
   // The fast path only runs inside a message, where `add` just passes a segment on.
-  claim if old @message is none or old @trailer is not none { result == 0 and self == old self }
+  claim if old @message is none or old @fin is not none { result == 0 and self == old self }
 
-  if @trailer is not none { return 0 }
+  if @fin is not none { return 0 }
   edit open = @message else return 0
   open.add_run(bytes, offset, separators)
 }
 
-// Ends the batch at this offset, whether or not it was closed.
+// Ends the batch at this offset, whether or not its FIN has come.
 pub fn Batch.finish(edit self, offset: Size, emit: fn(Ack)) {
   // A message that's still open is refused, and then the batch's line counts every message.
   claim send_message.calls.size == Int(old @message is not none) and send_batch.calls.size == 1
@@ -189,19 +188,19 @@ pub fn Batch.finish(edit self, offset: Size, emit: fn(Ack)) {
       and ack.accepted + ack.refused == (old self).begun()
   }
 
-  // The batch is only closed by a flawless FIN with that count.
+  // The batch is only closed by a FIN that has no fault and has that count.
   claim before send_batch(ack, _) {
     (ack.fault is none)
-      == (old @trailer is some(trailer)
-        and trailer.flaw() is none
-        and trailer.values[0].bytes().parse_digits(10) == (old self).begun())
+      == (old @fin is some(fin)
+        and fin.cut_or_byte_fault() is none
+        and fin.values[0].bytes().parse_digits(10) == (old self).begun())
   }
 
   @abandon_message(offset, emit)
-  fault = if @trailer is some(trailer) {
-    trailer.flaw() else trailer.count_fault(@accepted + @refused)
+  fault = if @fin is some(fin) {
+    fin.cut_or_byte_fault() else fin.count_fault(@accepted + @refused)
   } else {
-    Fault { problem: :missing_segment(:batch_end), spot: Spot { byte: offset } }
+    Fault { problem: :missing_segment(:fin), spot: Spot { byte: offset } }
   }
 
   send_batch(BatchAck { batch: @number, accepted: @accepted, refused: @refused, fault }, emit)

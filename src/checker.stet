@@ -190,7 +190,7 @@ fn Checker.advance(edit self, rest: [u8], is_last: Bool, emit: fn(Ack)) -> Size?
   }
 
   if @reading is some(reading) and reading.segment is not none {
-    if not reading.is_in_final_segment() { return @scan_segment(rest, emit) }
+    if not reading.is_in_fin_between_messages() { return @scan_segment(rest, emit) }
   } else if syntax.is_blank(rest[0]) {
     return 1
   }
@@ -237,8 +237,8 @@ fn Checker.advance(edit self, rest: [u8], is_last: Bool, emit: fn(Ack)) -> Size?
 fn Reading.drop_segment(edit self) { @segment = none }
 
 // Whether a FIN that's outside any message is being read. A header may begin anywhere in one.
-fn Reading.is_in_final_segment(self) -> Bool {
-  @batch.message is none and @segment?.tag == :batch_end
+fn Reading.is_in_fin_between_messages(self) -> Bool {
+  @batch.message is none and @segment?.tag == :fin
 }
 
 // The separators of the header that starts a batch at this point, if one does.
@@ -247,7 +247,7 @@ spec fn Checker.header_to_obey(self, rest: [u8]) -> Syntax? {
   if reading.pending is some(pending) {
     if starts_with_tag(rest, "MSG", pending.declared) { pending.declared } else { none }
   } else if reading.batch.message is none
-      and (reading.segment is none or reading.segment?.tag == :batch_end) {
+      and (reading.segment is none or reading.segment?.tag == :fin) {
     header_in(rest)
   } else {
     none
@@ -324,21 +324,24 @@ fn Checker.scan_segment(edit self, rest: [u8], emit: fn(Ack)) -> Size {
   }
 
   // In a FIN outside any message, it passes over no byte that could begin a header or its mark.
-  claim if old @reading is some(was)
-      and was.batch.message is none
-      and was.segment?.tag == :batch_end {
+  claim if old @reading is some(was) and was.batch.message is none and was.segment?.tag == :fin {
     every at in 1..result { rest[at] != 'C' and rest[at] != 0xef }
   }
 
   edit reading = @reading else panic("a batch is open")
-  limit = if reading.is_in_final_segment() { syntax.next_possible_header(rest) } else { rest.size }
+  limit = if reading.is_in_fin_between_messages() {
+    syntax.next_possible_header(rest)
+  } else {
+    rest.size
+  }
+
   edit segment = reading.segment else panic("a segment has begun")
   used = segment.scan(rest[..limit], reading.syntax)
   if segment.is_complete {
     end = segment.next.byte
     reading.batch.add(segment, emit)
     reading.segment = none
-    if reading.batch.is_closed() { @end_batch(end, emit) }
+    if reading.batch.has_ended() { @end_batch(end, emit) }
   }
 
   used
@@ -372,8 +375,8 @@ fn Checker.finish(edit self, emit: fn(Ack)) {
 }
 
 // This is here for its claim. On `feed` itself, the claim would also cover the caller's `emit`.
-pub fn feed_silently(edit stream: Checker, bytes: [u8], is_last: Bool) -> Size {
+pub fn feed_silently(edit checker: Checker, bytes: [u8], is_last: Bool) -> Size {
   claim never allocates
 
-  stream.feed(bytes, is_last, _ => {})
+  checker.feed(bytes, is_last, _ => {})
 }

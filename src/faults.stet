@@ -8,14 +8,14 @@ pub type Problem =
   | missing_value   // a value that's checked is absent or empty
   | extra_value     // there's one element or component too many
   | long_value      // a value in an envelope's segment is over the limit
-  | cut_short       // the input ends inside a segment
+  | cut_short       // the input ends inside a segment, or a header interrupts a FIN
   | unknown_tag
   | misplaced_segment(Tag)  // no open loop can take it
   | missing_segment(Tag)    // this one had to come first
   | wrong_count(Int)        // it holds the right count
   | wrong_reference         // a message's closing segment doesn't repeat its reference
   // The rest are only found with `--values`.
-  | repeated_reference      // the message before it has the same one
+  | repeated_reference      // it follows an accepted message, or a repeat, with the same one
   | bad_value
   | wrong_check_digit(Int)  // it holds the right digit
   | same_port

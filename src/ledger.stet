@@ -45,8 +45,8 @@ pub fn Ledger.new() -> Ledger { Ledger {} }
 // Takes the next segment, which has gone to the loop `owner`, and returns its first fault.
 pub fn Ledger.add(edit self, segment: Segment, owner: Loop) -> Fault? {
   spec entry = entry_of(segment, owner == :goods)
-  claim if segment.flaw() is not none or not rules.has_value(segment.tag) {
-    result == segment.flaw()
+  claim if segment.cut_or_byte_fault() is not none or not rules.has_value(segment.tag) {
+    result == segment.cut_or_byte_fault()
   } else {
     (result is none) == rules.is_met(entry, (old self).port(), old @net)
   }
@@ -64,7 +64,7 @@ pub fn Ledger.add(edit self, segment: Segment, owner: Loop) -> Fault? {
   }
 
   if segment.tag == :container { (@container, @net) = (none, 0) }
-  if segment.flaw() is some(fault) { return fault }
+  if segment.cut_or_byte_fault() is some(fault) { return fault }
 
   @add_value(segment, owner) catch fault { return fault }
   none

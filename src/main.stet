@@ -50,7 +50,7 @@ fn check_input(options: Options) -> Bool {
 fn check_stream(take input: io.Reader, checks_values: Bool) -> Bool {
   proved require input.buffered().is_empty()
 
-  var stream = Checker(checks_values), lines = "", is_all_good = true
+  var checker = Checker(checks_values), lines = "", is_all_good = true
   loop {
     // No line is kept from one piece of input to the next, and at most nine bytes of input are.
     invariant lines.is_empty() and input.buffered().size <= 9
@@ -58,7 +58,7 @@ fn check_stream(take input: io.Reader, checks_values: Bool) -> Bool {
     // Asking for just one more byte than is left over lets a sender that pauses see its answers.
     left_over = input.buffered().size
     is_last = input.fill(left_over + 1) <= left_over
-    used = stream.feed(input.buffered(), is_last, ack => {
+    used = checker.feed(input.buffered(), is_last, ack => {
       if not ack.is_good() { is_all_good = false }
       ack.write_line(edit lines)
     })

@@ -31,7 +31,7 @@ pub type Message {
   is_slow: [Bool; tag_count],  // for each tag, whether the fast path has to leave it
   segment_count: Int = 1,
   finding: Finding? = none,
-  is_closed: Bool = false,  // by a segment with the right count and reference
+  has_matching_end: Bool = false,  // whether it got to an END with the right count and reference
   // of all its segments so far, with none for a faulty one
   pub readonly tags: ProofOnly<List<Tag?>>,
   // with `--values`, all the values so far that it checks, even those after a fault
@@ -59,15 +59,15 @@ pub spec fn Message.entries_with(self, segment: Segment) -> [Entry] {
 // no faulty segment, and ends with the number of its segments and the reference that it began with.
 // With `--values`, its values meet the rules too.
 pub spec fn Message.is_sound_with(self, last: Segment) -> Bool {
-  format.is_in_order(@tags + [tag_if_flawless(last)])
+  format.is_in_order(@tags + [tag_if_faultless(last)])
     and last.values[0].bytes().parse_digits(10) == @tags.size + 1
     and @reference is some(reference)
     and reference.bytes() == last.values[1].bytes()
     and (not @checks_values() or rules.are_met(@entries))
 }
 
-pub spec fn tag_if_flawless(segment: Segment) -> Tag? {
-  if segment.flaw() is none { segment.tag } else { none }
+pub spec fn tag_if_faultless(segment: Segment) -> Tag? {
+  if segment.cut_or_byte_fault() is none { segment.tag } else { none }
 }
 
 // Whether the fields that the program keeps agree with the segments so far.
@@ -78,7 +78,7 @@ pub spec fn Message.is_up_to_date(self) -> Bool {
       stage == @walk.stage()
         and not @is_repeat
         and not @is_stray
-        and @is_closed == (stage == :closing)
+        and @has_matching_end == (stage == :closing)
         and @walk.total(:vessel) == @tags.count_of(:vessel)
         and @walk.total(:container) == @tags.count_of(:container)
         and @walk.total(:goods) == @tags.count_of(:goods)
@@ -111,10 +111,10 @@ fn slow_tags(checks_values: Bool) -> [Bool; tag_count] {
 // Starts a message with its first segment, which ought to be an opening one. It's a repeat if it
 // has the `barred` reference.
 pub fn Message.new(first: Segment, checks_values: Bool, barred: Value? = none) -> Message {
-  claim not result.is_closed and result.segment_count == 1
-  claim result.is_up_to_date() and result.tags == [tag_if_flawless(first)]
+  claim not result.has_matching_end and result.segment_count == 1
+  claim result.is_up_to_date() and result.tags == [tag_if_faultless(first)]
   claim result.checks_values() == checks_values and result.entries.is_empty()
-  claim result.reference == if tag_if_flawless(first) == :opening { first.values[0] } else { none }
+  claim result.reference == if tag_if_faultless(first) == :opening { first.values[0] } else { none }
   claim result.is_stray == (first.is_empty() or first.tag == :closing)
 
   // Any other tag is out of place here, which comes before whatever else is wrong with its segment.
@@ -126,11 +126,11 @@ pub fn Message.new(first: Segment, checks_values: Bool, barred: Value? = none) -
   spec is_barred = first.tag == :opening
     and barred is some(reference)
     and reference.bytes() == first.values[0].bytes()
-  claim result.is_repeat == (is_barred and (first.flaw()?.spot.element else 2) >= 2)
+  claim result.is_repeat == (is_barred and (first.cut_or_byte_fault()?.spot.element else 2) >= 2)
   claim if result.is_repeat {
     result.finding is some(finding)
       and finding.segment == 1
-      and finding.fault == (first.flaw() else Fault {
+      and finding.fault == (first.cut_or_byte_fault() else Fault {
         problem: :repeated_reference,
         spot: Spot { byte: first.values[0].start, element: 1, component: 1 },
       })
@@ -142,12 +142,12 @@ pub fn Message.new(first: Segment, checks_values: Bool, barred: Value? = none) -
     walk: Walk(),
     ledger: if checks_values { Ledger() } else { none },
     is_slow: if checks_values { slow_with_values } else { slow_without_values },
-    tags: proof_only([tag_if_flawless(first)]),
+    tags: proof_only([tag_if_faultless(first)]),
   }
 
   if first.tag != :opening and (first.tag is not none or first.is_complete) {
     message.refuse(first.fault_at_start(:missing_segment(:opening)))
-  } else if first.flaw() is some(fault) {
+  } else if first.cut_or_byte_fault() is some(fault) {
     message.refuse(fault)
   } else {
     message.reference = first.values[0]
@@ -162,7 +162,7 @@ pub fn Message.new(first: Segment, checks_values: Bool, barred: Value? = none) -
 
 // Whether it's an MSG with this reference. A fault in a later element leaves the reference whole.
 fn opens_with(first: Segment, reference: Value) -> Bool {
-  if first.flaw() is some(fault) and fault.spot.element <= 1 { return false }
+  if first.cut_or_byte_fault() is some(fault) and fault.spot.element <= 1 { return false }
   first.tag == :opening and first.values[0].bytes() == reference.bytes()
 }
 
@@ -171,7 +171,7 @@ fn is_empty_or_end(segment: Segment) -> Bool { segment.is_empty() or segment.tag
 // Adds any segment after the first, up to and including the closing one.
 pub fn Message.add(edit self, segment: Segment) {
   claim @segment_count == old @segment_count + 1
-  claim @tags == old @tags + [tag_if_flawless(segment)]
+  claim @tags == old @tags + [tag_if_faultless(segment)]
   claim @entries == (old self).entries_with(segment)
   claim @is_stray == (old @is_stray and (segment.is_empty() or segment.tag == :closing))
 
@@ -215,14 +215,14 @@ pub fn Message.add(edit self, segment: Segment) {
     }
   }
 
-  claim if @is_closed and not old @is_closed {
+  claim if @has_matching_end and not old @has_matching_end {
     segment.tag == :closing
       and segment.is_complete
       and segment.values[0].bytes().parse_digits(10) == @segment_count
   }
 
   @entries = proof_only(@entries_with(segment))
-  @tags = proof_only(@tags + [tag_if_flawless(segment)])
+  @tags = proof_only(@tags + [tag_if_faultless(segment)])
   @segment_count += 1
   if not is_empty_or_end(segment) { @is_stray = false }
   if @finding is not none { return }
@@ -241,7 +241,7 @@ pub fn Message.add(edit self, segment: Segment) {
 
   if @fault_in(segment) is some(fault) { return @refuse(fault) }
   if segment.tag != :closing { return }
-  if @closing_fault(segment) is some(fault) { @refuse(fault) } else { @is_closed = true }
+  if @closing_fault(segment) is some(fault) { @refuse(fault) } else { @has_matching_end = true }
 }
 
 // The fast path, which does what `add` would for a run of whole, clean segments that have no value
@@ -250,7 +250,7 @@ pub simd fn Message.add_run(edit self, bytes: [u8], offset: Size, separators: Sy
   claim same as Message.plain_add_run
   claim result <= bytes.size
   claim if segments.read_tag(bytes, separators) == :closing { result == 0 and self == old self }
-  claim @is_closed == old @is_closed
+  claim @has_matching_end == old @has_matching_end
   claim if old @finding is not none { @finding == old @finding }
 
   var at: Size = 0
@@ -290,7 +290,7 @@ inline fn Message.add_clean(
 }
 
 // Adds a FIN, which refuses the message.
-pub fn Message.add_batch_end(edit self, segment: Segment) {
+pub fn Message.add_fin(edit self, segment: Segment) {
   @is_stray = false
   @interrupt(segment.start)
 }
@@ -317,9 +317,9 @@ spec fn Message.names_container(self, finding: Finding) -> Bool {
   }
 }
 
-pub spec fn Message.is_accepted(self) -> Bool { @is_closed and @finding is none }
+pub spec fn Message.is_accepted(self) -> Bool { @has_matching_end and @finding is none }
 
-pub fn Message.has_verdict(self) -> Bool { @is_closed or @finding is not none }
+pub fn Message.has_verdict(self) -> Bool { @has_matching_end or @finding is not none }
 
 pub fn Message.verdict(self) -> Verdict {
   require @has_verdict()
@@ -349,7 +349,11 @@ inline fn Message.follow(edit self, tag: Tag, start: Size) -> Bool {
 // The first fault in a segment that the walk has just taken, or in one that's cut short with no
 // tag.
 inline fn Message.fault_in(edit self, segment: Segment) -> Fault? {
-  if edit @ledger is some(ledger) { ledger.add(segment, @walk.innermost()) } else { segment.flaw() }
+  if edit @ledger is some(ledger) {
+    ledger.add(segment, @walk.innermost())
+  } else {
+    segment.cut_or_byte_fault()
+  }
 }
 
 fn Message.closing_fault(self, closing: Segment) -> Fault? {
@@ -390,7 +394,7 @@ fn Message.plain_add_clean(
   require at <= bytes.size
 
   (segment, size) = segments.scan_whole(bytes[at..], faults.offset_after(offset, at), separators)
-  if segment.tag is none | some(:opening | :closing | :batch_end) { return none }
+  if segment.tag is none | some(:opening | :closing | :fin) { return none }
   if @ledger is not none and segment.tag?.component_count is not none { return none }
   if segments.find_clean_end(bytes, at, separators) is none { return none }
 

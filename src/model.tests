@@ -444,7 +444,7 @@ fn after_blanks(input: [u8], from: Int) -> Int {
 // Reads the batch whose header is at `at`, and moves `at` to its end.
 fn batch_lines(input: [u8], edit at: Int, number: Int, values: Bool) -> List<Text> {
   declared = input[at + 3..at + 7]
-  var answered = List<Answered>(), open = List<Segment>(), trailer: Segment? = none
+  var answered = List<Answered>(), open = List<Segment>(), fin: Segment? = none
   at = after_blanks(input, at + 7)
   while at < input.size {
     if from_header(input[at..]) is some(rest) {
@@ -462,7 +462,7 @@ fn batch_lines(input: [u8], edit at: Int, number: Int, values: Bool) -> List<Tex
     }
 
     at = after_blanks(input, segment.end)
-    trailer = if segment.tag == "FIN" { segment } else { none }
+    fin = if segment.tag == "FIN" { segment } else { none }
     if segment.tag == "FIN" and open.is_empty() { break }
 
     if segment.tag == "MSG" and not open.is_empty() {
@@ -482,7 +482,7 @@ fn batch_lines(input: [u8], edit at: Int, number: Int, values: Bool) -> List<Tex
   lines = answered.map(message => message.line)
   accepted = lines.count(line => line.starts_with("accepted"))
   summary = "batch={number} accepted={accepted} refused={lines.size - accepted}"
-  fault = if trailer is some(closing) {
+  fault = if fin is some(closing) {
     closing.flaw else count_flaw(closing, lines.size)
   } else {
     Flaw { problem: "missing-segment expected=FIN", byte: at }

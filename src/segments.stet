@@ -24,8 +24,8 @@ pub fn Value.bytes(self) -> [u8] { @buffer[..@size] }
 pub type Segment {
   pub readonly tag: Tag?,  // none if it's not in the table
   pub readonly start: Size,
-  pub readonly next: Spot,  // where the next byte will be
-  fault: Fault? = none,     // the first in its bytes
+  pub readonly next: Spot,    // where the next byte will be
+  byte_fault: Fault? = none,  // the first in the bytes that it has so far
   pub readonly values: [Value; max_values] = [Value {}; max_values],
   pub readonly extra_at: Size? = none,  // the separator before a component too many in element 1
   pub readonly is_complete: Bool = false,
@@ -44,7 +44,7 @@ pub fn Segment.new(
 ) -> Segment {
   // `scan` only promises the values that are counted here, and adds to what they already hold.
   claim result.value_count == match result.tag {
-    some(:opening | :batch_end) => 1
+    some(:opening | :fin) => 1
     some(:closing) => 2
     else => none
   }
@@ -170,19 +170,19 @@ pub fn Segment.scan(edit self, bytes: [u8], syntax: Syntax) -> Size {
 
   // Outside the envelope, a segment's only faults are forbidden bytes and bad escapes.
   claim if (old self).is_fresh_body() and @is_complete {
-    (@fault is none) == is_clean(bytes, 0, syntax)
+    (@byte_fault is none) == is_clean(bytes, 0, syntax)
   }
 
   // In the envelope, a segment with no fault has kept all the data of each element, and no more.
   claim every index in 0..(@value_count else 0) {
-    if not old @is_complete and @fault is none {
+    if not old @is_complete and @byte_fault is none {
       @values[index].bytes() == (old self).value_with(index, bytes, 0, syntax)
     }
   }
 
   for at, byte in bytes {
     invariant every index in 0..(@value_count else 0) {
-      if not old @is_complete and @fault is none {
+      if not old @is_complete and @byte_fault is none {
         @value_with(index, bytes, at, syntax) == (old self).value_with(index, bytes, 0, syntax)
       }
     }
@@ -191,7 +191,7 @@ pub fn Segment.scan(edit self, bytes: [u8], syntax: Syntax) -> Size {
     invariant end_of(bytes, at + Int(@escape_at is not none), syntax) == end
     invariant if (old self).is_fresh_body() {
       is_clean(bytes, 0, syntax)
-        == (@fault is none
+        == (@byte_fault is none
           and (@escape_at is none or (at < bytes.size and syntax.is_declared(bytes[at])))
           and is_clean(bytes, at + Int(@escape_at is not none), syntax))
     }
@@ -214,7 +214,7 @@ pub fn scan_whole(bytes: [u8], start: Size, syntax: Syntax) -> (Segment, Size) {
   claim result.0.tag == read_tag(bytes, syntax) and result.0.start == start
   claim if end_of(bytes, 0, syntax) is some(end) { result.0.is_complete and result.1 == end }
   claim if result.0.tag?.value_count is none and result.0.is_complete {
-    (result.0.flaw() is none) == is_clean(bytes, 0, syntax)
+    (result.0.cut_or_byte_fault() is none) == is_clean(bytes, 0, syntax)
   }
 
   var segment = Segment(bytes, start, syntax)
@@ -252,7 +252,7 @@ spec fn data_of(bytes: [u8], at: Int, ahead: Int, is_escaped: Bool, syntax: Synt
 
 // Whether it isn't part of the envelope, and scanning it has nothing to carry on from.
 spec fn Segment.is_fresh_body(self) -> Bool {
-  @value_count is none and @fault is none and @escape_at is none and not @is_complete
+  @value_count is none and @byte_fault is none and @escape_at is none and not @is_complete
 }
 
 // Whether it's a terminator alone.
@@ -263,11 +263,11 @@ pub fn Segment.fault_at_start(self, problem: Problem) -> Fault {
   Fault { problem, spot: Spot { byte: @start } }
 }
 
-// The fault in a segment that has been read as far as the input goes.
-pub fn Segment.flaw(self) -> Fault? {
-  claim (result is none) == (@is_complete and @fault is none)
+// The fault in a segment that will get no more bytes. Being cut short comes before any other.
+pub fn Segment.cut_or_byte_fault(self) -> Fault? {
+  claim (result is none) == (@is_complete and @byte_fault is none)
 
-  if @is_complete { @fault } else { Fault { problem: :cut_short, spot: @next } }
+  if @is_complete { @byte_fault } else { Fault { problem: :cut_short, spot: @next } }
 }
 
 // Checks the count that a message's or a batch's closing segment has as its first value.
@@ -358,5 +358,5 @@ fn Segment.value_index(self) -> ValueIndex? {
 }
 
 fn Segment.report(edit self, problem: Problem, spot: Spot) {
-  if @fault is none { @fault = Fault { problem, spot } }
+  if @byte_fault is none { @byte_fault = Fault { problem, spot } }
 }

@@ -16,12 +16,12 @@ fn fault_at(problem: Problem, byte: Int, element: Int, component: Int = 1) -> Fa
 
 test "a segment ends at its first terminator that isn't escaped" {
   segment = scanned("VSL+L?'ETOILE??'POL'")
-  expect segment.tag == :vessel and segment.is_complete and segment.fault is none
+  expect segment.tag == :vessel and segment.is_complete and segment.byte_fault is none
   expect segment.next.byte == 116
 }
 
 test "an escaped terminator leaves a segment open" {
-  expect scanned("VSL+A?'").flaw() == fault_at(:cut_short, 107, 1)
+  expect scanned("VSL+A?'").cut_or_byte_fault() == fault_at(:cut_short, 107, 1)
 }
 
 test "a tag is all of the first element" {
@@ -35,7 +35,7 @@ test "every tag is recognized" {
 
 test "an envelope's values are kept, without their escapes" {
   segment = scanned("END+12+A?+B?''")
-  expect segment.fault is none
+  expect segment.byte_fault is none
   expect segment.values[0].bytes() == "12".bytes and segment.values[0].start == 104
   expect segment.values[1].bytes() == "A+B'".bytes and segment.values[1].start == 107
 }
@@ -51,15 +51,15 @@ test "the first fault is found, with its byte, element and component" {
     ("MSG+A+B'", fault_at(:extra_value, 105, 2)),
     ("END+5:6+A'", fault_at(:extra_value, 105, 1, 2)),
   )
-  expect scanned(text).fault == fault
+  expect scanned(text).byte_fault == fault
 }
 
 test "an envelope's value may have 35 bytes" {
-  expect scanned("MSG+{"?+".repeat(35)}'").fault is none
+  expect scanned("MSG+{"?+".repeat(35)}'").byte_fault is none
 }
 
 test "an envelope's value may not have 36 bytes" {
-  expect scanned("MSG+{"A".repeat(36)}'").fault == fault_at(:long_value, 139, 1)
+  expect scanned("MSG+{"A".repeat(36)}'").byte_fault == fault_at(:long_value, 139, 1)
 }
 
 test "the components of a value are kept, without their escapes or later elements" {
@@ -86,14 +86,14 @@ test "a component that's absent or empty starts at what came in its place" {
 test "the first component too many is noted, and isn't a fault in the segment's bytes" {
   (text, separator) = each(("DAT+1:'", 105), ("DAT+1:2:3'", 105), ("WGT+1:T::'", 107))
   segment = scanned(text)
-  expect segment.extra_at == separator and segment.fault is none
+  expect segment.extra_at == separator and segment.byte_fault is none
 }
 
 test "a component of any length keeps its first 35 bytes" {
   segment = scanned("CON+{"A".repeat(50)}'")
-  expect segment.values[0].bytes() == "A".repeat(35).bytes and segment.fault is none
+  expect segment.values[0].bytes() == "A".repeat(35).bytes and segment.byte_fault is none
 }
 
 test "a segment with no value to check may have any elements and components" {
-  expect scanned("NTE++::+{"ميناء طنجة".repeat(5)}+'").fault is none
+  expect scanned("NTE++::+{"ميناء طنجة".repeat(5)}+'").byte_fault is none
 }

@@ -24,7 +24,7 @@ pub table Tag | code: Str | value_count: ValueCount? | component_count: ValueCou
   hazard      | "DGR"     | none                     | none
   note        | "NTE"     | none                     | none
   closing     | "END"     | 2                        | none
-  batch_end   | "FIN"     | 1                        | none
+  fin         | "FIN"     | 1                        | none
 }
 
 // Finds the tag whose letters are the low three bytes of a little-endian word.
