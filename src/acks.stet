@@ -2,10 +2,10 @@
 
 must only panic explicitly
 
+import ./contents { Value }
 import ./faults { Fault, Problem }
 import ./grammar { Loop, Place }
 import ./messages { Verdict }
-import ./segments { Value }
 
 // Batches count from 1 in the input, and messages from 1 in their batch.
 pub data MessageAck { batch: Int, number: Int, reference: Value?, verdict: Verdict }

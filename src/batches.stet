@@ -3,9 +3,10 @@
 must only panic explicitly
 
 import ./acks { Ack, BatchAck, MessageAck, send_batch, send_message }
+import ./contents { Value }
 import ./faults { Fault, Spot }
 import ./messages { Message }
-import ./segments { Segment, Value }
+import ./segments { Segment }
 import ./syntax { Syntax }
 
 pub type Batch {
@@ -193,7 +194,7 @@ pub fn Batch.finish(edit self, offset: Size, emit: fn(Ack)) {
     (ack.fault is none)
       == (old @fin is some(fin)
         and fin.cut_or_byte_fault() is none
-        and fin.values[0].bytes().parse_digits(10) == (old self).begun())
+        and fin.closing_count() == (old self).begun())
   }
 
   @abandon_message(offset, emit)

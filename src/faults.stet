@@ -1,5 +1,6 @@
 // What can be wrong with the input, and where.
 
+import ./syntax { Class }
 import ./tags { Tag }
 
 pub type Problem =
@@ -24,7 +25,14 @@ pub type Problem =
 
 // `byte` counts from 0 at the start of the input. Element 0 is the segment's tag, the others count
 // from 1, and so do an element's components.
-pub data Spot { byte: Size, element: Int = 0, component: Int = 1 }
+pub data Spot { byte: Size, element: Int = 0, component: ComponentNumber = 1 }
+pub type ComponentNumber = Int where it >= 1
+
+// The same byte, counted in the element and component that come after this separator.
+pub inline fn Spot.past(self, separator: Class) -> Spot {
+  if separator == :component { return Spot { ..self, component: @component + 1 } }
+  Spot { byte: @byte, element: @element + 1 }
+}
 
 pub data Fault { problem: Problem, spot: Spot }
 

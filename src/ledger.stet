@@ -2,10 +2,11 @@
 
 must only panic explicitly
 
+import ./contents { Value }
 import ./faults { Fault, Problem, Spot }
 import ./grammar { Loop }
 import ./rules { Entry }
-import ./segments { Segment, Value }
+import ./segments { Segment }
 import ./tags { ValueCount }
 import ./values { ContainerNumber, Digit, Weight, container_size }
 
@@ -19,9 +20,9 @@ pub spec fn entry_of(segment: Segment, is_net: Bool) -> Entry {
   Entry {
     tag: segment.tag,
     is_net,
-    first: segment.values[0].bytes(),
-    second: segment.values[1].bytes(),
-    has_more: segment.extra_at is not none,
+    first: segment.component(1).bytes(),
+    second: segment.component(2).bytes(),
+    has_more: segment.extra_component_at() is not none,
   }
 }
 
@@ -71,7 +72,7 @@ pub fn Ledger.add(edit self, segment: Segment, owner: Loop) -> Fault? {
 }
 
 fn Ledger.add_value(edit self, segment: Segment, owner: Loop) {
-  value = segment.values[0]
+  value = segment.component(1)
   match segment.tag {
     some(:date) => check_only_component(segment, values.is_date(value.bytes()))
     some(:vessel) => check_number(segment, values.vessel_check_digit(value.bytes()))
@@ -107,14 +108,14 @@ fn Ledger.add_value(edit self, segment: Segment, owner: Loop) {
 fn check_number(segment: Segment, check_digit: Digit?) {
   expected = check_digit else fail malformed(segment, 1)
   check_no_more(segment, 1)
-  if segment.values[0].bytes().last() != '0' + u8(expected) {
+  if segment.component(1).bytes().last() != '0' + u8(expected) {
     fail fault_in(segment, 1, :wrong_check_digit(expected))
   }
 }
 
 fn read_weight(segment: Segment) -> Weight {
-  amount = values.read_amount(segment.values[0].bytes()) else fail malformed(segment, 1)
-  unit = values.read_unit(segment.values[1].bytes()) else fail malformed(segment, 2)
+  amount = values.read_amount(segment.component(1).bytes()) else fail malformed(segment, 1)
+  unit = values.read_unit(segment.component(2).bytes()) else fail malformed(segment, 2)
   check_no_more(segment, 2)
 
   weight = values.weight_of(amount, unit)
@@ -128,15 +129,15 @@ fn check_only_component(segment: Segment, is_well_formed: Bool) {
 }
 
 fn check_no_more(segment: Segment, count: ValueCount) {
-  byte = segment.extra_at else return
+  byte = segment.extra_component_at() else return
   fail Fault { problem: :extra_value, spot: Spot { byte, element: 1, component: count + 1 } }
 }
 
 fn malformed(segment: Segment, component: ValueCount) -> Fault {
-  is_missing = segment.values[component - 1].bytes().is_empty()
+  is_missing = segment.component(component).bytes().is_empty()
   fault_in(segment, component, if is_missing { :missing_value } else { :bad_value })
 }
 
 fn fault_in(segment: Segment, component: ValueCount, problem: Problem) -> Fault {
-  Fault { problem, spot: Spot { byte: segment.values[component - 1].start, element: 1, component } }
+  Fault { problem, spot: Spot { byte: segment.component(component).start, element: 1, component } }
 }

@@ -2,12 +2,13 @@
 
 must only panic explicitly
 
+import ./contents { Value }
 import ./faults { Fault, Spot }
 import ./format
 import ./grammar { Loop, Place, Walk }
 import ./ledger { Ledger, entry_of, spelled }
 import ./rules { Entry }
-import ./segments { Segment, Value }
+import ./segments { Segment }
 import ./syntax { Syntax }
 import ./tags { Tag, tag_count }
 import ./values { ContainerNumber }
@@ -60,9 +61,9 @@ pub spec fn Message.entries_with(self, segment: Segment) -> [Entry] {
 // With `--values`, its values meet the rules too.
 pub spec fn Message.is_sound_with(self, last: Segment) -> Bool {
   format.is_in_order(@tags + [tag_if_faultless(last)])
-    and last.values[0].bytes().parse_digits(10) == @tags.size + 1
+    and last.closing_count() == @tags.size + 1
     and @reference is some(reference)
-    and reference.bytes() == last.values[1].bytes()
+    and reference.bytes() == last.reference().bytes()
     and (not @checks_values() or rules.are_met(@entries))
 }
 
@@ -102,7 +103,7 @@ fn slow_tags(checks_values: Bool) -> [Bool; tag_count] {
   var is_slow = [false; tag_count]
   for tag in Tag.all {
     is_slow[Int(tag)] =
-      tag.value_count is not none or (checks_values and tag.component_count is not none)
+      tag.element_count is not none or (checks_values and tag.component_count is not none)
   }
 
   is_slow
@@ -114,7 +115,8 @@ pub fn Message.new(first: Segment, checks_values: Bool, barred: Value? = none) -
   claim not result.has_matching_end and result.segment_count == 1
   claim result.is_up_to_date() and result.tags == [tag_if_faultless(first)]
   claim result.checks_values() == checks_values and result.entries.is_empty()
-  claim result.reference == if tag_if_faultless(first) == :opening { first.values[0] } else { none }
+  claim result.reference
+    == if tag_if_faultless(first) == :opening { first.reference() } else { none }
   claim result.is_stray == (first.is_empty() or first.tag == :closing)
 
   // Any other tag is out of place here, which comes before whatever else is wrong with its segment.
@@ -125,14 +127,14 @@ pub fn Message.new(first: Segment, checks_values: Bool, barred: Value? = none) -
   // An MSG with the barred reference is refused there, unless it has a fault of its own.
   spec is_barred = first.tag == :opening
     and barred is some(reference)
-    and reference.bytes() == first.values[0].bytes()
+    and reference.bytes() == first.reference().bytes()
   claim result.is_repeat == (is_barred and (first.cut_or_byte_fault()?.spot.element else 2) >= 2)
   claim if result.is_repeat {
     result.finding is some(finding)
       and finding.segment == 1
       and finding.fault == (first.cut_or_byte_fault() else Fault {
         problem: :repeated_reference,
-        spot: Spot { byte: first.values[0].start, element: 1, component: 1 },
+        spot: Spot { byte: first.reference().start, element: 1, component: 1 },
       })
   }
 
@@ -150,9 +152,9 @@ pub fn Message.new(first: Segment, checks_values: Bool, barred: Value? = none) -
   } else if first.cut_or_byte_fault() is some(fault) {
     message.refuse(fault)
   } else {
-    message.reference = first.values[0]
+    message.reference = first.reference()
     if message.is_repeat {
-      spot = Spot { byte: first.values[0].start, element: 1 }
+      spot = Spot { byte: first.reference().start, element: 1 }
       message.refuse(Fault { problem: :repeated_reference, spot })
     }
   }
@@ -163,7 +165,7 @@ pub fn Message.new(first: Segment, checks_values: Bool, barred: Value? = none) -
 // Whether it's an MSG with this reference. A fault in a later element leaves the reference whole.
 fn opens_with(first: Segment, reference: Value) -> Bool {
   if first.cut_or_byte_fault() is some(fault) and fault.spot.element <= 1 { return false }
-  first.tag == :opening and first.values[0].bytes() == reference.bytes()
+  first.tag == :opening and first.reference().bytes() == reference.bytes()
 }
 
 fn is_empty_or_end(segment: Segment) -> Bool { segment.is_empty() or segment.tag == :closing }
@@ -216,9 +218,7 @@ pub fn Message.add(edit self, segment: Segment) {
   }
 
   claim if @has_matching_end and not old @has_matching_end {
-    segment.tag == :closing
-      and segment.is_complete
-      and segment.values[0].bytes().parse_digits(10) == @segment_count
+    segment.tag == :closing and segment.is_complete and segment.closing_count() == @segment_count
   }
 
   @entries = proof_only(@entries_with(segment))
@@ -359,7 +359,7 @@ inline fn Message.fault_in(edit self, segment: Segment) -> Fault? {
 fn Message.closing_fault(self, closing: Segment) -> Fault? {
   if closing.count_fault(@segment_count) is some(fault) { return fault }
 
-  repeated = closing.values[1]
+  repeated = closing.reference()
   if @reference is some(reference) and reference.bytes() == repeated.bytes() { return none }
   Fault { problem: :wrong_reference, spot: Spot { byte: repeated.start, element: 2 } }
 }

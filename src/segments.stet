@@ -2,36 +2,22 @@
 
 must only panic explicitly
 
+import ./contents { Contents, Value, empty_value }
 import ./faults { Fault, Problem, Spot }
 import ./syntax { Class, Syntax, block_size }
-import ./tags { Tag, ValueCount, max_values }
+import ./tags { Tag, ValueCount }
 
 // A tag and the separator after it.
 pub const head_size = 4
-
-const max_value_size = 35
-
-// One element of an envelope's segment, or one component of another's element 1, without its escape
-// characters. A component that's absent starts at the separator or terminator that came instead.
-pub type Value {
-  pub readonly start: Size = 0,
-  buffer: [u8; max_value_size] = [0; max_value_size],
-  size: Size = 0,
-} where size <= max_value_size
-
-pub fn Value.bytes(self) -> [u8] { @buffer[..@size] }
 
 pub type Segment {
   pub readonly tag: Tag?,  // none if it's not in the table
   pub readonly start: Size,
   pub readonly next: Spot,    // where the next byte will be
   byte_fault: Fault? = none,  // the first in the bytes that it has so far
-  pub readonly values: [Value; max_values] = [Value {}; max_values],
-  pub readonly extra_at: Size? = none,  // the separator before a component too many in element 1
+  contents: Contents,
   pub readonly is_complete: Bool = false,
-  value_count: ValueCount?,
-  component_count: ValueCount?,  // none unless its components are to be kept
-  escape_at: Size? = none,       // the offset of the last byte, if it escapes the next
+  escape_at: Size? = none,  // the offset of the last byte, if it escapes the next
 }
 
 // Starts a segment at offset `start` of the input. This only looks ahead at `head`, which has at
@@ -42,18 +28,19 @@ pub fn Segment.new(
   syntax: Syntax,
   checks_values: Bool = false,
 ) -> Segment {
-  // `scan` only promises the values that are counted here, and adds to what they already hold.
-  claim result.value_count == match result.tag {
+  // `scan` only promises the elements that are counted here, and adds to what they already hold.
+  claim result.kept_elements() == match result.tag {
     some(:opening | :fin) => 1
     some(:closing) => 2
-    else => none
+    else => 0
   }
 
-  claim result.next.element == 0 and every value in result.values { value.bytes().is_empty() }
+  claim result.next.element == 0 and every number: ValueCount {
+    result.element(number).bytes().is_empty() and result.component(number).bytes().is_empty()
+  }
 
   tag = read_tag(head, syntax)
-  component_count = if checks_values { tag?.component_count } else { none }
-  Segment { tag, start, next: Spot { byte: start }, value_count: tag?.value_count, component_count }
+  Segment { tag, start, next: Spot { byte: start }, contents: Contents.new(tag, checks_values) }
 }
 
 // Returns the tag of the segment that `bytes` starts with, if it's one of the table's.
@@ -174,16 +161,19 @@ pub fn Segment.scan(edit self, bytes: [u8], syntax: Syntax) -> Size {
   }
 
   // In the envelope, a segment with no fault has kept all the data of each element, and no more.
-  claim every index in 0..(@value_count else 0) {
+  claim @kept_elements() == (old self).kept_elements()
+  claim every number in 1..=@kept_elements() {
     if not old @is_complete and @byte_fault is none {
-      @values[index].bytes() == (old self).value_with(index, bytes, 0, syntax)
+      @element(number).bytes() == (old self).element_with(number, bytes, 0, syntax)
     }
   }
 
   for at, byte in bytes {
-    invariant every index in 0..(@value_count else 0) {
+    invariant @kept_elements() == (old self).kept_elements()
+    invariant every number in 1..=@kept_elements() {
       if not old @is_complete and @byte_fault is none {
-        @value_with(index, bytes, at, syntax) == (old self).value_with(index, bytes, 0, syntax)
+        @element_with(number, bytes, at, syntax)
+          == (old self).element_with(number, bytes, 0, syntax)
       }
     }
 
@@ -196,12 +186,7 @@ pub fn Segment.scan(edit self, bytes: [u8], syntax: Syntax) -> Size {
           and is_clean(bytes, at + Int(@escape_at is not none), syntax))
     }
 
-    if @escape_at is some(escape_at) {
-      @add_escaped(byte, escape_at, syntax)
-    } else {
-      @add(byte, syntax)
-    }
-
+    @add(byte, syntax)
     @next.byte += 1
     if @is_complete { return at + 1 }
   }
@@ -213,7 +198,7 @@ pub fn Segment.scan(edit self, bytes: [u8], syntax: Syntax) -> Size {
 pub fn scan_whole(bytes: [u8], start: Size, syntax: Syntax) -> (Segment, Size) {
   claim result.0.tag == read_tag(bytes, syntax) and result.0.start == start
   claim if end_of(bytes, 0, syntax) is some(end) { result.0.is_complete and result.1 == end }
-  claim if result.0.tag?.value_count is none and result.0.is_complete {
+  claim if result.0.tag?.element_count is none and result.0.is_complete {
     (result.0.cut_or_byte_fault() is none) == is_clean(bytes, 0, syntax)
   }
 
@@ -227,12 +212,22 @@ pub spec fn Segment.end_in(self, bytes: [u8], syntax: Syntax) -> Int? {
   end_of(bytes, Int(@escape_at is not none), syntax)
 }
 
-// What one of its values is, once the bytes from `at` are added to it.
-spec fn Segment.value_with(self, index: ValueIndex, bytes: [u8], at: Int, syntax: Syntax) -> [u8] {
+spec fn Segment.kept_elements(self) -> Int {
+  if @contents is :elements(elements) { elements.count } else { 0 }
+}
+
+// What one of its elements is, once the bytes from `at` are added to it.
+spec fn Segment.element_with(
+  self,
+  number: ValueCount,
+  bytes: [u8],
+  at: Int,
+  syntax: Syntax,
+) -> [u8] {
   require at >= 0
 
-  @values[index].bytes()
-    + data_of(bytes, at, index + 1 - @next.element, @escape_at is not none, syntax)
+  @element(number).bytes()
+    + data_of(bytes, at, number - @next.element, @escape_at is not none, syntax)
 }
 
 // The data, without escape characters, of the element that's `ahead` element separators on.
@@ -252,7 +247,7 @@ spec fn data_of(bytes: [u8], at: Int, ahead: Int, is_escaped: Bool, syntax: Synt
 
 // Whether it isn't part of the envelope, and scanning it has nothing to carry on from.
 spec fn Segment.is_fresh_body(self) -> Bool {
-  @value_count is none and @byte_fault is none and @escape_at is none and not @is_complete
+  @kept_elements() == 0 and @byte_fault is none and @escape_at is none and not @is_complete
 }
 
 // Whether it's a terminator alone.
@@ -270,93 +265,81 @@ pub fn Segment.cut_or_byte_fault(self) -> Fault? {
   if @is_complete { @byte_fault } else { Fault { problem: :cut_short, spot: @next } }
 }
 
-// Checks the count that a message's or a batch's closing segment has as its first value.
+// The reference in an MSG or an END.
+pub fn Segment.reference(self) -> read Value {
+  claim if @tag == :opening { result == @element(1) }
+  claim if @tag == :closing { result == @element(2) }
+
+  @element(if @tag == :closing { 2 } else { 1 })
+}
+
+// The count in an END or a FIN, if it's a number.
+pub spec fn Segment.closing_count(self) -> Int? { @element(1).bytes().parse_digits(10) }
+
 pub fn Segment.count_fault(self, actual: Int) -> Fault? {
-  if @values[0].bytes().parse_digits(10) == actual { return none }
-  Fault { problem: :wrong_count(actual), spot: Spot { byte: @values[0].start, element: 1 } }
+  count = @element(1)
+  if count.bytes().parse_digits(10) == actual { return none }
+  Fault { problem: :wrong_count(actual), spot: Spot { byte: count.start, element: 1 } }
+}
+
+// An element of an MSG, an END or a FIN. In any other segment it's empty.
+fn Segment.element(self, number: ValueCount) -> read Value {
+  if @contents is :elements(elements) { elements.values[number - 1] } else { empty_value }
+}
+
+// A component of element 1, in a segment that `--values` checks. In any other it's empty.
+pub fn Segment.component(self, number: ValueCount) -> read Value {
+  if @contents is :components(components) { components.values[number - 1] } else { empty_value }
+}
+
+// The offset of the separator before a component too many in that element.
+pub fn Segment.extra_component_at(self) -> Size? {
+  if @contents is :components(components) { components.extra_at } else { none }
 }
 
 fn Segment.add(edit self, byte: u8, syntax: Syntax) {
-  match syntax.class_of(byte) {
+  match @classify(byte, syntax) {
     :plain => @keep(byte)
-    :forbidden => @report(:forbidden_byte, @next)
+    :forbidden => @report(Fault { problem: :forbidden_byte, spot: @next })
     :escape => @escape_at = @next.byte
-    :component => {
-      @locate_component(:component)
-      @next.component += 1
-      if @value_count is not none { @report(:extra_value, @next) }
-    }
-    :element => {
-      @locate_component(:element)
-      @end_element()
-      if @value_count is some(count) {
-        if @next.element > count { @report(:extra_value, @next) }
-        if @value_index() is some(index) {
-          @values[index].start = faults.offset_after(@next.byte, 1)
-        }
-      }
-    }
+    :component => @add_separator(:component)
+    :element => @add_separator(:element)
     :terminator => {
-      @locate_component(:terminator)
-      @end_element()
-      if @value_index() is not none { @report(:missing_value, @next) }
+      @add_separator(:terminator)
       @is_complete = true
     }
   }
 }
 
-fn Segment.add_escaped(edit self, byte: u8, escape_at: Size, syntax: Syntax) {
+// An escaped byte is plain, whatever it would be otherwise.
+inline fn Segment.classify(edit self, byte: u8, syntax: Syntax) -> Class {
+  escape_at = @escape_at else return syntax.class_of(byte)
   @escape_at = none
-  if not syntax.is_declared(byte) { @report(:bad_escape, Spot { ..@next, byte: escape_at }) }
-  @keep(byte)
+  if not syntax.is_declared(byte) {
+    @report(Fault { problem: :bad_escape, spot: Spot { ..@next, byte: escape_at } })
+  }
+
+  :plain
 }
 
-fn Segment.end_element(edit self) {
-  if @value_index() is some(index) and @values[index].size == 0 { @report(:missing_value, @next) }
-  @next.element += 1
-  @next.component = 1
-}
-
-fn Segment.keep(edit self, byte: u8) {
-  if @value_count is none { return @keep_in_component(byte) }
-  index = @value_index() else return
-  size = @values[index].size
-  if size == max_value_size { return @report(:long_value, @next) }
-  @values[index].buffer[size] = byte
-  @values[index].size = size + 1
-}
-
-// Notes where the next component of element 1 starts, at a separator that hasn't been counted yet.
-inline fn Segment.locate_component(edit self, separator: Class) {
-  count = @component_count else return
-  if @next.element > 1 { return }
-  if @next.element == 0 {
-    @values[0].start = faults.offset_after(@next.byte, Int(separator == :element))
-  } else if 1 <= @next.component < count {
-    @values[@next.component].start = faults.offset_after(@next.byte, Int(separator == :component))
-  } else if @next.component == count and separator == :component {
-    @extra_at = @next.byte
+inline fn Segment.keep(edit self, byte: u8) {
+  if edit @contents is :elements(elements) {
+    if elements.add_byte(byte, @next) is some(fault) { @report(fault) }
+  } else if edit @contents is :components(components) {
+    components.add_byte(byte, @next)
   }
 }
 
-// A longer component loses its end, but what's kept is still too long to be a good value.
-fn Segment.keep_in_component(edit self, byte: u8) {
-  count = @component_count else return
-  if @next.element != 1 or not (1 <= @next.component <= count) { return }
-  index = @next.component - 1
-  size = @values[index].size
-  if size == max_value_size { return }
-  @values[index].buffer[size] = byte
-  @values[index].size = size + 1
+inline fn Segment.add_separator(edit self, separator: Class) {
+  if edit @contents is :elements(elements) {
+    if elements.add_separator(separator, @next) is some(fault) { @report(fault) }
+  } else if edit @contents is :components(components) {
+    components.add_separator(separator, @next)
+  }
+
+  @next = @next.past(separator)
 }
 
-type ValueIndex = Int where 0 <= it < max_values
-
-// Which of `values` the current element goes in, if it's one that's kept.
-fn Segment.value_index(self) -> ValueIndex? {
-  if 1 <= @next.element <= try @value_count { @next.element - 1 } else { none }
-}
-
-fn Segment.report(edit self, problem: Problem, spot: Spot) {
-  if @byte_fault is none { @byte_fault = Fault { problem, spot } }
+fn Segment.report(edit self, fault: Fault) {
+  if @byte_fault is none { @byte_fault = fault }
 }

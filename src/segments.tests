@@ -36,8 +36,8 @@ test "every tag is recognized" {
 test "an envelope's values are kept, without their escapes" {
   segment = scanned("END+12+A?+B?''")
   expect segment.byte_fault is none
-  expect segment.values[0].bytes() == "12".bytes and segment.values[0].start == 104
-  expect segment.values[1].bytes() == "A+B'".bytes and segment.values[1].start == 107
+  expect segment.element(1).bytes() == "12".bytes and segment.element(1).start == 104
+  expect segment.reference().bytes() == "A+B'".bytes and segment.reference().start == 107
 }
 
 test "the first fault is found, with its byte, element and component" {
@@ -64,34 +64,34 @@ test "an envelope's value may not have 36 bytes" {
 
 test "the components of a value are kept, without their escapes or later elements" {
   segment = scanned("WGT+?+1:KG+2:T:3'")
-  expect segment.values[0].bytes() == "+1".bytes and segment.values[0].start == 104
-  expect segment.values[1].bytes() == "KG".bytes and segment.values[1].start == 108
-  expect segment.extra_at is none
+  expect segment.component(1).bytes() == "+1".bytes and segment.component(1).start == 104
+  expect segment.component(2).bytes() == "KG".bytes and segment.component(2).start == 108
+  expect segment.extra_component_at() is none
 }
 
 test "a component that's absent or empty starts at what came in its place" {
-  (text, index, start) = each(
-    ("WGT'", 0, 103),
-    ("WGT+'", 0, 104),
-    ("WGT++1'", 0, 104),
-    ("WGT+:T'", 0, 104),
-    ("WGT+1'", 1, 105),
-    ("WGT+1+T'", 1, 105),
-    ("WGT+1::T'", 1, 106),
+  (text, number, start) = each(
+    ("WGT'", 1, 103),
+    ("WGT+'", 1, 104),
+    ("WGT++1'", 1, 104),
+    ("WGT+:T'", 1, 104),
+    ("WGT+1'", 2, 105),
+    ("WGT+1+T'", 2, 105),
+    ("WGT+1::T'", 2, 106),
   )
-  value = scanned(text).values[index]
+  value = scanned(text).component(number)
   expect value.bytes().is_empty() and value.start == start
 }
 
 test "the first component too many is noted, and isn't a fault in the segment's bytes" {
   (text, separator) = each(("DAT+1:'", 105), ("DAT+1:2:3'", 105), ("WGT+1:T::'", 107))
   segment = scanned(text)
-  expect segment.extra_at == separator and segment.byte_fault is none
+  expect segment.extra_component_at() == separator and segment.byte_fault is none
 }
 
 test "a component of any length keeps its first 35 bytes" {
   segment = scanned("CON+{"A".repeat(50)}'")
-  expect segment.values[0].bytes() == "A".repeat(35).bytes and segment.byte_fault is none
+  expect segment.component(1).bytes() == "A".repeat(35).bytes and segment.byte_fault is none
 }
 
 test "a segment with no value to check may have any elements and components" {

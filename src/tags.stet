@@ -6,25 +6,25 @@ pub const tag_count = 15
 pub const max_values = 2
 pub type ValueCount = Int where 1 <= it <= max_values
 
-// `value_count` is the number of elements in an envelope's segment. `component_count` is the number
-// of components in element 1 of a segment that `--values` checks. Nothing else in a segment is
-// read.
-pub table Tag | code: Str | value_count: ValueCount? | component_count: ValueCount? {
-  opening     | "MSG"     | 1                        | none
-  date        | "DAT"     | none                     | 1
-  party       | "PTY"     | none                     | none
-  vessel      | "VSL"     | none                     | 1
-  loading     | "POL"     | none                     | 1
-  discharge   | "POD"     | none                     | 1
-  reference   | "REF"     | none                     | none
-  container   | "CON"     | none                     | 1
-  seal        | "SEL"     | none                     | none
-  goods       | "GDS"     | none                     | none
-  weight      | "WGT"     | none                     | 2
-  hazard      | "DGR"     | none                     | none
-  note        | "NTE"     | none                     | none
-  closing     | "END"     | 2                        | none
-  fin         | "FIN"     | 1                        | none
+// `element_count` is the number of elements in an envelope's segment. `component_count` is the
+// number of components in element 1 of a segment that `--values` checks. Nothing else in a segment
+// is read.
+pub table Tag | code: Str | element_count: ValueCount? | component_count: ValueCount? {
+  opening     | "MSG"     | 1                          | none
+  date        | "DAT"     | none                       | 1
+  party       | "PTY"     | none                       | none
+  vessel      | "VSL"     | none                       | 1
+  loading     | "POL"     | none                       | 1
+  discharge   | "POD"     | none                       | 1
+  reference   | "REF"     | none                       | none
+  container   | "CON"     | none                       | 1
+  seal        | "SEL"     | none                       | none
+  goods       | "GDS"     | none                       | none
+  weight      | "WGT"     | none                       | 2
+  hazard      | "DGR"     | none                       | none
+  note        | "NTE"     | none                       | none
+  closing     | "END"     | 2                          | none
+  fin         | "FIN"     | 1                          | none
 }
 
 // Finds the tag whose letters are the low three bytes of a little-endian word.
