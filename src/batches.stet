@@ -3,9 +3,9 @@
 must only panic explicitly
 
 import ./acks { Ack, BatchAck, MessageAck, send_batch, send_message }
-import ./contents { Value }
 import ./faults { Fault, Spot }
 import ./messages { Message }
+import ./repeats { Repeats, has_whole_reference }
 import ./segments { Segment }
 import ./syntax { Syntax }
 
@@ -16,20 +16,28 @@ pub type Batch {
   accepted: Size = 0,
   refused: Size = 0,
   pub readonly fin: Segment? = none,  // the latest segment, if it's a FIN
-  // with `--values`, the reference that would make the next message a repeat
-  barred: Value? = none,
+  repeats: Repeats,
   // the last acknowledgment that was sent, but for those of stray messages
   latest: ProofOnly<MessageAck?> = proof_only(none),
 }
   claim if @message is some(open) {
     open.is_up_to_date() and open.checks_values() == @checks_values
   }
-  claim if not @checks_values { @barred is none and @message?.is_repeat != true }
-  claim if @message is some(open) and open.reference is some(reference) {
-    open.is_repeat == (@barred is some(barred) and barred.bytes() == reference.bytes())
+  claim @repeats.is_enforced == @checks_values
+  claim if @message is some(open) {
+    open.is_repeat == (@repeats.kind == :repeat)
+  } else {
+    @repeats.kind == :stray
   }
+
+  // A message with a sound MSG is a repeat exactly when its reference is barred.
+  claim if @message?.reference is some(reference) {
+    @repeats.kind == if @repeats.bars(reference) { :repeat } else { :ordinary }
+  }
+
+  // With `--values`, an accepted message's reference stays barred past any stray ones.
   claim if @checks_values and @latest is some(ack) and ack.verdict is :accepted(_, _, _) {
-    @barred == ack.reference
+    @repeats.barred == ack.reference
   }
   claim every method {
     @number == old @number and @checks_values == old @checks_values
@@ -37,9 +45,9 @@ pub type Batch {
 
   // A sender takes a repeat to be booked already, so only accepting a message bars its reference.
   claim every method {
-    @barred is none
-      or @barred == old @barred
-      or (@accepted > old @accepted and @barred == (old @message)?.reference)
+    @repeats.barred is none
+      or @repeats.barred == old @repeats.barred
+      or (@accepted > old @accepted and @repeats.barred == (old @message)?.reference)
   }
 
 // How many of its messages have been acknowledged, and how many have begun.
@@ -53,16 +61,16 @@ pub spec fn Batch.is_between_messages(self) -> Bool {
     checks_values: @checks_values,
     accepted: @accepted,
     refused: @refused,
-    barred: @barred,
+    repeats: @repeats,
     latest: @latest,
-  }
+  } and @repeats.kind == :stray
 }
 
 pub fn Batch.new(number: Int, checks_values: Bool) -> Batch {
-  claim result.checks_values == checks_values and result.barred is none
+  claim result.checks_values == checks_values and result.repeats.barred is none
   claim result.number == number and result.begun() == 0 and result.is_between_messages()
 
-  Batch { number, checks_values }
+  Batch { number, checks_values, repeats: Repeats(is_enforced: checks_values) }
 }
 
 // Whether a FIN has come outside any message. Even a wrong one ends the batch.
@@ -71,7 +79,11 @@ pub fn Batch.has_ended(self) -> Bool { @message is none and @fin is not none }
 pub fn Batch.add(edit self, segment: Segment, emit: fn(Ack)) {
   // Whatever came before, an MSG starts a message afresh and an END leaves nothing of it behind,
   // but for the barred reference.
-  claim if segment.tag == :opening { @message == Message(segment, @checks_values, @barred) }
+  claim if segment.tag == :opening {
+    is_repeat = has_whole_reference(segment) and @repeats.bars(segment.reference())
+    @message == Message(segment, @checks_values, is_repeat) and @repeats.kind != :stray
+  }
+
   claim if segment.tag == :closing { @is_between_messages() }
   claim @fin == if segment.tag == :fin { segment } else { none }
 
@@ -83,10 +95,15 @@ pub fn Batch.add(edit self, segment: Segment, emit: fn(Ack)) {
     @message is some(now)
       and now.reference == open.reference
       and now.is_repeat == open.is_repeat
-      and now.is_stray == (open.is_stray and segment.is_empty())
       and now.entries == open.entries_with(segment)
       and now.tags
         == open.tags + [if segment.tag == :fin { none } else { messages.tag_if_faultless(segment) }]
+  }
+
+  // An open message is stray for as long as all its segments are empty.
+  spec was_stray = old @repeats.kind == :stray
+  claim if @message is not none and segment.tag != :opening {
+    (@repeats.kind == :stray) == (was_stray and segment.is_empty())
   }
 
   // Each message that ends here is acknowledged once, with the next number.
@@ -111,12 +128,11 @@ pub fn Batch.add(edit self, segment: Segment, emit: fn(Ack)) {
 
   // With `--values`, a message bars its reference if it's accepted. A repeat changes nothing, and
   // nor does a stray message. Any other that ends lifts the bar.
-  spec is_stray = (old @message)?.is_stray != false
-  claim @barred
+  claim @repeats.barred
     == if not @checks_values or segment.tag is not some(:opening | :closing) {
-      old @barred
-    } else if is_stray or (old @message)?.is_repeat == true {
-      old @barred
+      old @repeats.barred
+    } else if old @repeats.kind is :stray | :repeat {
+      old @repeats.barred
     } else if is_good {
       (old @message)?.reference
     } else {
@@ -125,9 +141,9 @@ pub fn Batch.add(edit self, segment: Segment, emit: fn(Ack)) {
 
   // With `--values`, two messages are never both accepted with the same reference if there are only
   // stray ones between them, or none.
-  claim if send_message.calls.size == 0 or is_stray { @latest == old @latest }
+  claim if send_message.calls.size == 0 or was_stray { @latest == old @latest }
   claim every send_message(ack, _) returned _ {
-    if is_stray { ack.verdict is :refused(_) } else { @latest == ack }
+    if was_stray { ack.verdict is :refused(_) } else { @latest == ack }
   }
 
   claim before send_message(ack, _) {
@@ -143,16 +159,21 @@ pub fn Batch.add(edit self, segment: Segment, emit: fn(Ack)) {
   if segment.tag == :fin {
     // This refuses an open message but leaves it open, since the FIN may be a stray one, with the
     // message's END and more messages to come. What follows will tell.
-    if edit @message is some(open) { open.add_fin(segment) }
+    if edit @message is some(open) {
+      @repeats.add(segment)
+      open.interrupt(segment.start)
+    }
+
     @fin = segment
     return
   }
 
   if segment.tag == :opening { @abandon_message(segment.start, emit) }
+  @repeats.add(segment)
   if edit @message is some(open) {
     open.add(segment)
   } else {
-    @message = Message(segment, @checks_values, @barred)
+    @message = Message(segment, @checks_values, is_repeat: @repeats.kind == :repeat)
   }
 
   if segment.tag == :closing { @acknowledge_message(emit) }
@@ -161,15 +182,24 @@ pub fn Batch.add(edit self, segment: Segment, emit: fn(Ack)) {
 // Passes the open message as many segments as its fast path can take, and returns their size.
 pub fn Batch.add_run(edit self, bytes: [u8], offset: Size, separators: Syntax) -> Size {
   claim result <= bytes.size
-  claim self == Batch { ..old self, message: @message } and @begun() == (old self).begun()
+  claim self == Batch { ..old self, message: @message, repeats: @repeats }
+  claim @begun() == (old self).begun() and @repeats.barred == old @repeats.barred
   claim if segments.read_tag(bytes, separators) == :closing { result == 0 and self == old self }
 
   // The fast path only runs inside a message, where `add` just passes a segment on.
   claim if old @message is none or old @fin is not none { result == 0 and self == old self }
 
+  // It takes no empty segment and no END, so a message that it adds to isn't stray.
+  claim if old @message is some(was) and @message is some(now) {
+    (@repeats.kind == :stray) == (old @repeats.kind == :stray and now.tags.size == was.tags.size)
+  }
+
   if @fin is not none { return 0 }
   edit open = @message else return 0
-  open.add_run(bytes, offset, separators)
+  earlier_count = open.segment_count
+  size = open.add_run(bytes, offset, separators)
+  if open.segment_count != earlier_count { @repeats.add_body() }
+  size
 }
 
 // Ends the batch at this offset, whether or not its FIN has come.
@@ -222,13 +252,7 @@ fn Batch.acknowledge_message(edit self, emit: fn(Ack)) {
   number = @accepted + @refused
   ack = MessageAck { batch: @number, number, reference: message.reference, verdict }
   send_message(ack, emit)
-  if not message.is_stray { @latest = proof_only(ack) }
-
-  // A repeat or a stray message leaves the bar as it is. Any other that's refused lifts it, so that
-  // a corrected copy can follow.
-  if @checks_values and not message.is_repeat and not message.is_stray {
-    @barred = if verdict is :refused(_) { none } else { message.reference }
-  }
-
+  if @repeats.kind != :stray { @latest = proof_only(ack) }
+  @repeats.end_message(accepted: if verdict is :refused(_) { none } else { message.reference })
   @message = none
 }

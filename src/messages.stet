@@ -1,4 +1,4 @@
-// Judges one message. All that it's told of other messages is a reference that it mustn't repeat.
+// Judges one message. All that it's told of other messages is whether it repeats one.
 
 must only panic explicitly
 
@@ -25,14 +25,13 @@ pub data Finding {
 
 pub type Message {
   pub readonly reference: Value? = none,  // none if its opening segment is missing or damaged
-  pub readonly is_repeat: Bool,           // even if another fault in that segment comes first
-  pub readonly is_stray: Bool,            // whether it's only empty segments, or an END, or both
   walk: Walk,
   ledger: Ledger?,             // none without `--values`
   is_slow: [Bool; tag_count],  // for each tag, whether the fast path has to leave it
-  segment_count: Int = 1,
+  pub readonly segment_count: Int = 1,
   finding: Finding? = none,
   has_matching_end: Bool = false,  // whether it got to an END with the right count and reference
+  pub readonly is_repeat: ProofOnly<Bool>,
   // of all its segments so far, with none for a faulty one
   pub readonly tags: ProofOnly<List<Tag?>>,
   // with `--values`, all the values so far that it checks, even those after a fault
@@ -78,7 +77,6 @@ pub spec fn Message.is_up_to_date(self) -> Bool {
     and if @finding is none {
       stage == @walk.stage()
         and not @is_repeat
-        and not @is_stray
         and @has_matching_end == (stage == :closing)
         and @walk.total(:vessel) == @tags.count_of(:vessel)
         and @walk.total(:container) == @tags.count_of(:container)
@@ -109,73 +107,66 @@ fn slow_tags(checks_values: Bool) -> [Bool; tag_count] {
   is_slow
 }
 
-// Starts a message with its first segment, which ought to be an opening one. It's a repeat if it
-// has the `barred` reference.
-pub fn Message.new(first: Segment, checks_values: Bool, barred: Value? = none) -> Message {
+// Starts a message with its first segment, which ought to be an opening one.
+pub fn Message.new(first: Segment, checks_values: Bool, is_repeat: Bool = false) -> Message {
   claim not result.has_matching_end and result.segment_count == 1
   claim result.is_up_to_date() and result.tags == [tag_if_faultless(first)]
   claim result.checks_values() == checks_values and result.entries.is_empty()
   claim result.reference
     == if tag_if_faultless(first) == :opening { first.reference() } else { none }
-  claim result.is_stray == (first.is_empty() or first.tag == :closing)
-
-  // Any other tag is out of place here, which comes before whatever else is wrong with its segment.
-  claim if first.tag is some(tag) and tag != :opening {
-    result.finding?.fault == first.fault_at_start(:missing_segment(:opening))
-  }
-
-  // An MSG with the barred reference is refused there, unless it has a fault of its own.
-  spec is_barred = first.tag == :opening
-    and barred is some(reference)
-    and reference.bytes() == first.reference().bytes()
-  claim result.is_repeat == (is_barred and (first.cut_or_byte_fault()?.spot.element else 2) >= 2)
-  claim if result.is_repeat {
-    result.finding is some(finding)
-      and finding.segment == 1
-      and finding.fault == (first.cut_or_byte_fault() else Fault {
-        problem: :repeated_reference,
-        spot: Spot { byte: first.reference().start, element: 1, component: 1 },
-      })
-  }
+  claim result.is_repeat == is_repeat
+  claim result.finding?.fault == opening_fault(first, is_repeat)
+  claim if result.finding is some(finding) { finding.segment == 1 }
 
   var message = Message {
-    is_repeat: barred is some(reference) and opens_with(first, reference),
-    is_stray: is_empty_or_end(first),
+    reference: reference_in(first),
     walk: Walk(),
     ledger: if checks_values { Ledger() } else { none },
     is_slow: if checks_values { slow_with_values } else { slow_without_values },
+    is_repeat: proof_only(is_repeat),
     tags: proof_only([tag_if_faultless(first)]),
   }
 
-  if first.tag != :opening and (first.tag is not none or first.is_complete) {
-    message.refuse(first.fault_at_start(:missing_segment(:opening)))
-  } else if first.cut_or_byte_fault() is some(fault) {
-    message.refuse(fault)
-  } else {
-    message.reference = first.reference()
-    if message.is_repeat {
-      spot = Spot { byte: first.reference().start, element: 1 }
-      message.refuse(Fault { problem: :repeated_reference, spot })
-    }
-  }
-
+  if opening_fault(first, is_repeat) is some(fault) { message.refuse(fault) }
   message
 }
 
-// Whether it's an MSG with this reference. A fault in a later element leaves the reference whole.
-fn opens_with(first: Segment, reference: Value) -> Bool {
-  if first.cut_or_byte_fault() is some(fault) and fault.spot.element <= 1 { return false }
-  first.tag == :opening and first.reference().bytes() == reference.bytes()
+inline fn reference_in(first: Segment) -> Value? {
+  if first.tag == :opening and first.cut_or_byte_fault() is none { first.reference() } else { none }
 }
 
-fn is_empty_or_end(segment: Segment) -> Bool { segment.is_empty() or segment.tag == :closing }
+// Judges a message's first segment.
+inline fn opening_fault(first: Segment, is_repeat: Bool) -> Fault? {
+  // Any other tag is out of place here, which comes before whatever else is wrong with its segment.
+  claim if first.tag is some(tag) and tag != :opening {
+    result == first.fault_at_start(:missing_segment(:opening))
+  }
+
+  // A repeat is refused at its reference, unless its MSG has a fault of its own.
+  claim if first.tag == :opening and is_repeat {
+    if first.cut_or_byte_fault() is some(own) {
+      result == own
+    } else {
+      spot = Spot { byte: first.reference().start, element: 1, component: 1 }
+      result == Fault { problem: :repeated_reference, spot }
+    }
+  }
+
+  // A segment that's cut short before it has a tag might have been an MSG.
+  if first.tag != :opening and (first.tag is not none or first.is_complete) {
+    return first.fault_at_start(:missing_segment(:opening))
+  }
+
+  if first.cut_or_byte_fault() is some(fault) { return fault }
+  if not is_repeat { return none }
+  Fault { problem: :repeated_reference, spot: Spot { byte: first.reference().start, element: 1 } }
+}
 
 // Adds any segment after the first, up to and including the closing one.
 pub fn Message.add(edit self, segment: Segment) {
   claim @segment_count == old @segment_count + 1
   claim @tags == old @tags + [tag_if_faultless(segment)]
   claim @entries == (old self).entries_with(segment)
-  claim @is_stray == (old @is_stray and (segment.is_empty() or segment.tag == :closing))
 
   // A sound message is accepted unless it's a repeat, and no other is.
   claim if (old self).is_up_to_date() {
@@ -224,7 +215,6 @@ pub fn Message.add(edit self, segment: Segment) {
   @entries = proof_only(@entries_with(segment))
   @tags = proof_only(@tags + [tag_if_faultless(segment)])
   @segment_count += 1
-  if not is_empty_or_end(segment) { @is_stray = false }
   if @finding is not none { return }
 
   if segment.tag is some(tag) {
@@ -284,15 +274,8 @@ inline fn Message.add_clean(
 
   @tags = proof_only(@tags + [tag])
   @segment_count += 1
-  @is_stray = false
   if @finding is none { _ = @follow(tag, faults.offset_after(offset, at)) }
   end
-}
-
-// Adds a FIN, which refuses the message.
-pub fn Message.add_fin(edit self, segment: Segment) {
-  @is_stray = false
-  @interrupt(segment.start)
 }
 
 // Refuses the message because its closing segment should have come at this offset, and didn't.
