@@ -41,14 +41,35 @@ type Reading {
   pending: PendingHeader? = none,
 }
 
+// A header that has been found in the input, with any byte-order mark that's straight before it.
+type Header {
+  start: Size,  // of its mark, if it has one
+  is_marked: Bool,
+  declared: Syntax,
+}
+
+fn Header.size(self) -> Size {
+  if @is_marked { syntax.marked_header_size } else { syntax.header_size }
+}
+
+// The header that `bytes` starts with, if any. They're at offset `start` of the input.
+inline fn Header.at(start: Size, bytes: [u8]) -> Header? {
+  mark_size = syntax.mark_size(bytes)
+  Header { start, is_marked: mark_size > 0, declared: try syntax.read_header(bytes[mark_size..]) }
+}
+
 // A header inside a message, with only blanks after it so far. It starts a batch if an MSG comes
 // next. There may be too many blanks to keep, so it's read as a fault in the meantime.
 type PendingHeader {
-  start: Size,  // of its byte-order mark, if it has one
-  is_marked: Bool,
-  declared: Syntax,
-  batch: Batch,  // as it was just before `start`
+  header: Header,
+  batch: Batch,  // as it was just before the header
 }
+
+// What one call of `advance` did.
+type Step =
+  | used(Size)           // this many bytes, and at least one
+  | began_pending_batch  // and used none, as they're the new batch's MSG
+  | needs_more           // it takes more input to tell what comes next
 
 spec fn Checker.open_batches(self) -> Int { Int(@reading is not none) }
 
@@ -108,23 +129,27 @@ pub fn Checker.feed(edit self, bytes: [u8], is_last: Bool, emit: fn(Ack)) -> Siz
     invariant @batch_count == old @batch_count + Batch.new.calls.size
     invariant @has_passed_on_segments(old self)
 
-    used = @advance(bytes[at..], is_last, emit) else break
-    at += used
-    @offset = faults.offset_after(@offset, used)
+    match @advance(bytes[at..], is_last, emit) {
+      :used(size) => {
+        at += size
+        @offset = faults.offset_after(@offset, size)
+      }
+      :began_pending_batch => {}
+      :needs_more => break
+    }
   }
 
   if is_last { @finish(emit) }
   at
 }
 
-// Reads a blank, a header, a run of segments or part of one, and returns its size. Returns 0 if it
-// starts a pending header's batch, and none if it takes more input to tell what comes next.
-fn Checker.advance(edit self, rest: [u8], is_last: Bool, emit: fn(Ack)) -> Size? {
+// Reads a blank, a header, a run of segments or part of one.
+fn Checker.advance(edit self, rest: [u8], is_last: Bool, emit: fn(Ack)) -> Step {
   require rest.size > 0
-  claim if result is some(used) {
-    used <= rest.size and (used > 0 or @pending_headers() < (old self).pending_headers())
-  } else {
-    not is_last and rest.size < lookahead
+  claim match result {
+    :used(size) => 0 < size <= rest.size
+    :began_pending_batch => @pending_headers() < (old self).pending_headers()
+    :needs_more => not is_last and rest.size < lookahead
   }
 
   claim @has_passed_on_segments(old self)
@@ -137,7 +162,11 @@ fn Checker.advance(edit self, rest: [u8], is_last: Bool, emit: fn(Ack)) -> Size?
   spec header = (old self).header_to_obey(rest)
   spec size_with_mark = syntax.mark_size(rest) + syntax.header_size
   claim if header is some(declared) {
-    result == if (old @reading)?.pending is none { size_with_mark } else { 0 }
+    (if (old @reading)?.pending is none {
+      result.has_used(size_with_mark)
+    } else {
+      result is :began_pending_batch
+    })
       and @reading == Reading { syntax: declared, batch: Batch(@batch_count, @checks_values) }
       and @batch_count == old @batch_count + 1
   } else {
@@ -147,16 +176,16 @@ fn Checker.advance(edit self, rest: [u8], is_last: Bool, emit: fn(Ack)) -> Size?
 
   // Inside a message, a header at the start of a segment is pending for as long as blanks follow
   // it.
-  claim if result is some(used) {
+  claim if result is not :needs_more {
     @reading?.pending == (old self).pending_after(rest)
       and (@reading?.pending is none
-        or used == if syntax.is_blank(rest[0]) { 1 } else { size_with_mark })
+        or result.has_used(if syntax.is_blank(rest[0]) { 1 } else { size_with_mark }))
   }
 
   // The batch before a header ends where the header starts, as it was then.
   claim before Batch.finish(batch, end, _) {
     if (old @reading)?.pending is some(pending) {
-      end == pending.start and batch == pending.batch
+      end == pending.header.start and batch == pending.batch
     } else {
       header is none or end == old @offset
     }
@@ -173,65 +202,97 @@ fn Checker.advance(edit self, rest: [u8], is_last: Bool, emit: fn(Ack)) -> Size?
   // A properly closed message leaves nothing behind but the counts and the barred reference,
   // whatever faults it had.
   claim if old @reading is some(was) and was.closing_end(rest) is some(end) {
-    result == end and @is_between_messages(was.syntax)
+    result.has_used(end) and @is_between_messages(was.syntax)
   }
 
-  if edit @reading is some(reading) and reading.pending is some(pending) {
-    if syntax.is_blank(rest[0]) { return @read_as_fault(rest[..1], emit) }
-    if not is_last and rest.size < segments.head_size { return none }
-
-    reading.pending = none
-    if segments.read_tag(rest, pending.declared) == :opening {
-      if reading.segment is not none { reading.drop_segment() }
-      reading.batch = pending.batch
-      @begin_batch(pending.declared, pending.start, pending.is_marked, emit)
-      return 0
-    }
-  }
-
-  if @reading is some(reading) and reading.segment is not none {
-    if not reading.is_in_fin_between_messages() { return @scan_segment(rest, emit) }
-  } else if syntax.is_blank(rest[0]) {
-    return 1
-  }
-
-  if syntax.may_begin_header(rest[0]) {
-    mark_size = syntax.mark_size(rest)
-    if syntax.read_header(rest[mark_size..]) is some(declared) {
-      (is_marked, size) = (mark_size > 0, mark_size + syntax.header_size)
-      if edit @reading is some(reading) and reading.batch.message is not none {
-        reading.pending = PendingHeader {
-          start: @offset,
-          is_marked,
-          declared,
-          batch: reading.batch,
-        }
-
-        return @read_as_fault(rest[..size], emit)
-      }
-
-      @begin_batch(declared, @offset, is_marked, emit)
-      return size
-    }
-
-    if not is_last and syntax.may_become_header(rest) { return none }
-  }
-
-  edit reading = @reading else {
-    @report_no_header(@offset, emit)
-    return 1
-  }
-
-  if reading.segment is none {
-    run_size = reading.batch.add_run(rest, @offset, reading.syntax)
-    if run_size > 0 { return run_size }
-
-    if not is_last and rest.size < segments.head_size { return none }
-    reading.segment = Segment(rest, @offset, reading.syntax, @checks_values)
-  }
-
-  @scan_segment(rest, emit)
+  if @settle_pending_header(rest, is_last, emit) is some(step) { return step }
+  if @is_in_segment() { return @continue_segment(rest, is_last, emit) }
+  if syntax.is_blank(rest[0]) { return :used(1) }
+  if @look_for_header(rest, is_last, emit) is some(step) { return step }
+  if @reading is none { @skip_byte(emit) } else { @begin_segment(rest, is_last, emit) }
 }
+
+// Reads what follows a pending header. Returns none if no header is pending, or if it turns out to
+// be only a fault, as it has already been read.
+inline fn Checker.settle_pending_header(
+  edit self,
+  rest: [u8],
+  is_last: Bool,
+  emit: fn(Ack),
+) -> Step? {
+  require rest.size > 0
+
+  edit reading = @reading else return none
+  pending = reading.pending else return none
+  if syntax.is_blank(rest[0]) { return :used(@read_as_fault(rest[..1], emit)) }
+  if not is_last and rest.size < segments.head_size { return :needs_more }
+
+  if segments.read_tag(rest, pending.header.declared) != :opening {
+    reading.pending = none
+    return none
+  }
+
+  // The old batch ends as it was before the header was read as a fault.
+  header = pending.header
+  reading.batch = pending.batch
+  reading.pending = none
+  if reading.segment is not none { reading.drop_segment() }
+  @begin_batch(header, emit)
+  :began_pending_batch
+}
+
+// Reads a header, which starts a batch, or inside a message becomes pending. Returns none if
+// there's no header here.
+inline fn Checker.look_for_header(edit self, rest: [u8], is_last: Bool, emit: fn(Ack)) -> Step? {
+  require rest.size > 0
+
+  if not syntax.may_begin_header(rest[0]) { return none }
+  header = Header.at(@offset, rest) else {
+    return if not is_last and syntax.may_become_header(rest) { :needs_more } else { none }
+  }
+
+  if edit @reading is some(reading) and reading.batch.message is not none {
+    reading.pending = PendingHeader { header, batch: reading.batch }
+    return :used(@read_as_fault(rest[..header.size()], emit))
+  }
+
+  @begin_batch(header, emit)
+  :used(header.size())
+}
+
+// Passes over a byte that's outside any batch.
+inline fn Checker.skip_byte(edit self, emit: fn(Ack)) -> Step {
+  @report_no_header(@offset, emit)
+  :used(1)
+}
+
+// Reads a run of segments by the fast path if it can, and otherwise all or part of one.
+inline fn Checker.begin_segment(edit self, rest: [u8], is_last: Bool, emit: fn(Ack)) -> Step {
+  require rest.size > 0
+
+  edit reading = @reading else panic("a batch is open")
+  run_size = reading.batch.add_run(rest, @offset, reading.syntax)
+  if run_size > 0 { return :used(run_size) }
+
+  if not is_last and rest.size < segments.head_size { return :needs_more }
+  reading.segment = Segment(segments.read_tag(rest, reading.syntax), @offset, @checks_values)
+  :used(@scan_segment(rest, emit))
+}
+
+// Reads more of the open segment, or a header that interrupts it.
+inline fn Checker.continue_segment(edit self, rest: [u8], is_last: Bool, emit: fn(Ack)) -> Step {
+  require rest.size > 0
+
+  if @reading is some(reading)
+      and reading.is_in_fin_between_messages()
+      and @look_for_header(rest, is_last, emit) is some(step) {
+    return step
+  }
+
+  :used(@scan_segment(rest, emit))
+}
+
+fn Checker.is_in_segment(self) -> Bool { @reading is some(reading) and reading.segment is not none }
 
 // Forgets a segment whose bytes have turned out to be a header's. A claim counts these calls.
 fn Reading.drop_segment(edit self) { @segment = none }
@@ -241,11 +302,14 @@ fn Reading.is_in_fin_between_messages(self) -> Bool {
   @batch.message is none and @segment?.tag == :fin
 }
 
+spec fn Step.has_used(self, size: Int) -> Bool { self is :used(used) and used == size }
+
 // The separators of the header that starts a batch at this point, if one does.
 spec fn Checker.header_to_obey(self, rest: [u8]) -> Syntax? {
   reading = @reading else return header_in(rest)
   if reading.pending is some(pending) {
-    if starts_with_tag(rest, "MSG", pending.declared) { pending.declared } else { none }
+    declared = pending.header.declared
+    if starts_with_tag(rest, "MSG", declared) { declared } else { none }
   } else if reading.batch.message is none
       and (reading.segment is none or reading.segment?.tag == :fin) {
     header_in(rest)
@@ -262,7 +326,8 @@ spec fn Checker.pending_after(self, rest: [u8]) -> PendingHeader? {
   if syntax.is_blank(try rest.first()) { return reading.pending }
   if reading.batch.message is none or reading.segment is not none { return none }
   is_marked = syntax.mark_size(rest) > 0
-  PendingHeader { start: @offset, is_marked, declared: try header_in(rest), batch: reading.batch }
+  header = Header { start: @offset, is_marked, declared: try header_in(rest) }
+  PendingHeader { header, batch: reading.batch }
 }
 
 spec fn starts_with_tag(bytes: [u8], code: Str, separators: Syntax) -> Bool {
@@ -307,7 +372,9 @@ fn Checker.read_as_fault(edit self, bytes: [u8], emit: fn(Ack)) -> Size {
     edit reading = @reading else panic("a batch is open")
     if reading.segment is none {
       if syntax.is_blank(byte) { continue }
-      reading.segment = Segment([], faults.offset_after(@offset, at), reading.syntax)
+
+      // The only letters here are CMF, so there's no need to look ahead for a tag.
+      reading.segment = Segment(tag: none, start: faults.offset_after(@offset, at))
     }
 
     _ = @scan_segment([byte], emit)
@@ -347,11 +414,11 @@ fn Checker.scan_segment(edit self, rest: [u8], emit: fn(Ack)) -> Size {
   used
 }
 
-fn Checker.begin_batch(edit self, declared: Syntax, start: Size, is_marked: Bool, emit: fn(Ack)) {
-  @end_batch(start, emit)
-  if is_marked { @report_no_header(start, emit) }
+fn Checker.begin_batch(edit self, header: Header, emit: fn(Ack)) {
+  @end_batch(header.start, emit)
+  if header.is_marked { @report_no_header(header.start, emit) }
   @batch_count += 1
-  @reading = Reading { syntax: declared, batch: Batch(@batch_count, @checks_values) }
+  @reading = Reading { syntax: header.declared, batch: Batch(@batch_count, @checks_values) }
   @is_skipping = false
 }
 

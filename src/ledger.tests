@@ -6,7 +6,7 @@ fn fault_of(text: Str) -> (Problem, Int, Int)? {
   usual = syntax_of(usual_header)
   var ledger = Ledger(), owner = Loop.container
   for word in text.words() {
-    var segment = Segment("{word}'", 0, usual, checks_values: true)
+    var segment = Segment(segments.read_tag("{word}'", usual), 0, checks_values: true)
     _ = segment.scan("{word}'", usual)
     if ledger.add(segment, owner) is some(fault) {
       return (fault.problem, fault.spot.byte, fault.spot.component)

@@ -5,7 +5,7 @@ fn message_of(text: Str) -> Message {
   usual = syntax_of(usual_header)
   var message: Message? = none, at = 0
   while at < text.size {
-    var segment = Segment(text.bytes[at..], at, usual)
+    var segment = Segment(segments.read_tag(text.bytes[at..], usual), at)
     at += segment.scan(text.bytes[at..], usual)
     if edit message is some(open) { open.add(segment) } else { message = Message(segment, false) }
   }

@@ -20,14 +20,8 @@ pub type Segment {
   escape_at: Size? = none,  // the offset of the last byte, if it escapes the next
 }
 
-// Starts a segment at offset `start` of the input. This only looks ahead at `head`, which has at
-// least `head_size` bytes unless the input ends sooner, so pass those bytes to `scan` as well.
-pub fn Segment.new(
-  head: [u8],
-  start: Size,
-  syntax: Syntax,
-  checks_values: Bool = false,
-) -> Segment {
+// Starts a segment at offset `start` of the input. Pass all its bytes to `scan`, even its tag's.
+pub fn Segment.new(tag: Tag?, start: Size, checks_values: Bool = false) -> Segment {
   // `scan` only promises the elements that are counted here, and adds to what they already hold.
   claim result.kept_elements() == match result.tag {
     some(:opening | :fin) => 1
@@ -39,11 +33,11 @@ pub fn Segment.new(
     result.element(number).bytes().is_empty() and result.component(number).bytes().is_empty()
   }
 
-  tag = read_tag(head, syntax)
   Segment { tag, start, next: Spot { byte: start }, contents: Contents.new(tag, checks_values) }
 }
 
-// Returns the tag of the segment that `bytes` starts with, if it's one of the table's.
+// Returns the tag of the segment that `bytes` starts with, if it's one of the table's. Pass at
+// least `head_size` bytes, unless the input ends sooner.
 pub inline fn read_tag(bytes: [u8], syntax: Syntax) -> Tag? {
   claim every tag: Tag {
     (result == tag)
@@ -202,7 +196,7 @@ pub fn scan_whole(bytes: [u8], start: Size, syntax: Syntax) -> (Segment, Size) {
     (result.0.cut_or_byte_fault() is none) == is_clean(bytes, 0, syntax)
   }
 
-  var segment = Segment(bytes, start, syntax)
+  var segment = Segment(read_tag(bytes, syntax), start)
   size = segment.scan(bytes, syntax)
   (segment, size)
 }

@@ -4,7 +4,7 @@ import ./helpers { syntax_of, usual_header }
 fn scanned(text: Str) -> Segment {
   usual = syntax_of(usual_header)
   cut = each(0..=text.size)
-  var segment = Segment(text, 100, usual, checks_values: true)
+  var segment = Segment(read_tag(text, usual), 100, checks_values: true)
   _ = segment.scan(text.bytes[..cut], usual)
   if not segment.is_complete { _ = segment.scan(text.bytes[cut..], usual) }
   segment
