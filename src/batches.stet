@@ -114,6 +114,11 @@ pub fn Batch.add(edit self, segment: Segment, emit: fn(Ack)) {
       and ack.reference == (old @message)?.reference
   }
 
+  // That comes before the next begins.
+  claim before send_message(_, _) {
+    send_message.calls.size + 1 == Message.new.calls.size + Int(old @message is not none)
+  }
+
   // It's accepted exactly when its own segments are sound and it isn't a repeat.
   spec is_good = old @message is some(open) and open.is_sound_with(segment) and not open.is_repeat
   claim before send_message(ack, _) { (ack.verdict is :accepted(_, _, _)) == is_good }

@@ -135,7 +135,7 @@ pub fn Checker.feed(edit self, bytes: [u8], is_last: Bool, emit: fn(Ack)) -> Siz
         @offset = faults.offset_after(@offset, size)
       }
       :began_pending_batch => {}
-      :needs_more => break
+      :needs_more => return at
     }
   }
 
@@ -206,10 +206,9 @@ fn Checker.advance(edit self, rest: [u8], is_last: Bool, emit: fn(Ack)) -> Step 
   }
 
   if @settle_pending_header(rest, is_last, emit) is some(step) { return step }
-  if @is_in_segment() { return @continue_segment(rest, is_last, emit) }
-  if syntax.is_blank(rest[0]) { return :used(1) }
+  if syntax.is_blank(rest[0]) and not @is_in_segment() { return :used(1) }
   if @look_for_header(rest, is_last, emit) is some(step) { return step }
-  if @reading is none { @skip_byte(emit) } else { @begin_segment(rest, is_last, emit) }
+  if @reading is none { @skip_byte(emit) } else { @read_segments(rest, is_last, emit) }
 }
 
 // Reads what follows a pending header. Returns none if no header is pending, or if it turns out to
@@ -241,12 +240,12 @@ inline fn Checker.settle_pending_header(
   :began_pending_batch
 }
 
-// Reads a header, which starts a batch, or inside a message becomes pending. Returns none if
-// there's no header here.
+// Reads a header, which starts a batch, or inside a message becomes pending. Returns none if no
+// header is seen here.
 inline fn Checker.look_for_header(edit self, rest: [u8], is_last: Bool, emit: fn(Ack)) -> Step? {
   require rest.size > 0
 
-  if not syntax.may_begin_header(rest[0]) { return none }
+  if not syntax.may_begin_header(rest[0]) or not @can_see_header() { return none }
   header = Header.at(@offset, rest) else {
     return if not is_last and syntax.may_become_header(rest) { :needs_more } else { none }
   }
@@ -260,33 +259,29 @@ inline fn Checker.look_for_header(edit self, rest: [u8], is_last: Bool, emit: fn
   :used(header.size())
 }
 
+// A header isn't seen in the middle of a segment, unless that's a FIN outside any message.
+fn Checker.can_see_header(self) -> Bool {
+  reading = @reading else return true
+  reading.segment is none or reading.is_in_fin_between_messages()
+}
+
 // Passes over a byte that's outside any batch.
-inline fn Checker.skip_byte(edit self, emit: fn(Ack)) -> Step {
+fn Checker.skip_byte(edit self, emit: fn(Ack)) -> Step {
   @report_no_header(@offset, emit)
   :used(1)
 }
 
 // Reads a run of segments by the fast path if it can, and otherwise all or part of one.
-inline fn Checker.begin_segment(edit self, rest: [u8], is_last: Bool, emit: fn(Ack)) -> Step {
+inline fn Checker.read_segments(edit self, rest: [u8], is_last: Bool, emit: fn(Ack)) -> Step {
   require rest.size > 0
 
   edit reading = @reading else panic("a batch is open")
-  run_size = reading.batch.add_run(rest, @offset, reading.syntax)
-  if run_size > 0 { return :used(run_size) }
+  if reading.segment is none {
+    run_size = reading.batch.add_run(rest, @offset, reading.syntax)
+    if run_size > 0 { return :used(run_size) }
 
-  if not is_last and rest.size < segments.head_size { return :needs_more }
-  reading.segment = Segment(segments.read_tag(rest, reading.syntax), @offset, @checks_values)
-  :used(@scan_segment(rest, emit))
-}
-
-// Reads more of the open segment, or a header that interrupts it.
-inline fn Checker.continue_segment(edit self, rest: [u8], is_last: Bool, emit: fn(Ack)) -> Step {
-  require rest.size > 0
-
-  if @reading is some(reading)
-      and reading.is_in_fin_between_messages()
-      and @look_for_header(rest, is_last, emit) is some(step) {
-    return step
+    if not is_last and rest.size < segments.head_size { return :needs_more }
+    reading.segment = Segment(segments.read_tag(rest, reading.syntax), @offset, @checks_values)
   }
 
   :used(@scan_segment(rest, emit))

@@ -46,9 +46,10 @@ pub type Elements {
   pub readonly values: [Value; max_values] = [empty_value; max_values],
 }
 
-pub inline fn Elements.add_byte(edit self, byte: u8, spot: Spot) -> Fault? {
-  if not (1 <= spot.element <= @count) { return none }
-  if @values[spot.element - 1].push(byte) { none } else { Fault { problem: :long_value, spot } }
+// Returns false if that makes an element too long.
+pub inline fn Elements.add_byte(edit self, byte: u8, spot: Spot) -> Bool {
+  if not (1 <= spot.element <= @count) { return true }
+  @values[spot.element - 1].push(byte)
 }
 
 pub inline fn Elements.add_separator(edit self, separator: Class, spot: Spot) -> Fault? {
@@ -84,12 +85,12 @@ pub inline fn Components.add_byte(edit self, byte: u8, spot: Spot) {
 }
 
 pub inline fn Components.add_separator(edit self, separator: Class, spot: Spot) {
-  if spot.element > 1 { return }
+  if spot.element > 1 or spot.component > @count { return }
   if spot.element == 0 {
     @values[0].start = faults.offset_after(spot.byte, Int(separator == :element))
   } else if spot.component < @count {
     @values[spot.component].start = faults.offset_after(spot.byte, Int(separator == :component))
-  } else if spot.component == @count and separator == :component {
+  } else if separator == :component {
     @extra_at = spot.byte
   }
 }

@@ -30,8 +30,12 @@ pub type ComponentNumber = Int where it >= 1
 
 // The same byte, counted in the element and component that come after this separator.
 pub inline fn Spot.past(self, separator: Class) -> Spot {
-  if separator == :component { return Spot { ..self, component: @component + 1 } }
-  Spot { byte: @byte, element: @element + 1 }
+  if separator == :component { return Spot { ..self, component: one_more(@component) } }
+  Spot { byte: @byte, element: one_more(@element) }
+}
+
+inline fn one_more(count: Int) -> Int {
+  count.checked_add(1) else panic("the input is shorter than 64 PiB")
 }
 
 pub data Fault { problem: Problem, spot: Spot }

@@ -294,7 +294,7 @@ pub fn Segment.extra_component_at(self) -> Size? {
 fn Segment.add(edit self, byte: u8, syntax: Syntax) {
   match @classify(byte, syntax) {
     :plain => @keep(byte)
-    :forbidden => @report(Fault { problem: :forbidden_byte, spot: @next })
+    :forbidden => @report(:forbidden_byte, @next)
     :escape => @escape_at = @next.byte
     :component => @add_separator(:component)
     :element => @add_separator(:element)
@@ -309,16 +309,14 @@ fn Segment.add(edit self, byte: u8, syntax: Syntax) {
 inline fn Segment.classify(edit self, byte: u8, syntax: Syntax) -> Class {
   escape_at = @escape_at else return syntax.class_of(byte)
   @escape_at = none
-  if not syntax.is_declared(byte) {
-    @report(Fault { problem: :bad_escape, spot: Spot { ..@next, byte: escape_at } })
-  }
+  if not syntax.is_declared(byte) { @report(:bad_escape, Spot { ..@next, byte: escape_at }) }
 
   :plain
 }
 
 inline fn Segment.keep(edit self, byte: u8) {
   if edit @contents is :elements(elements) {
-    if elements.add_byte(byte, @next) is some(fault) { @report(fault) }
+    if not elements.add_byte(byte, @next) { @report(:long_value, @next) }
   } else if edit @contents is :components(components) {
     components.add_byte(byte, @next)
   }
@@ -326,7 +324,9 @@ inline fn Segment.keep(edit self, byte: u8) {
 
 inline fn Segment.add_separator(edit self, separator: Class) {
   if edit @contents is :elements(elements) {
-    if elements.add_separator(separator, @next) is some(fault) { @report(fault) }
+    if elements.add_separator(separator, @next) is some(fault) {
+      @report(fault.problem, fault.spot)
+    }
   } else if edit @contents is :components(components) {
     components.add_separator(separator, @next)
   }
@@ -334,6 +334,6 @@ inline fn Segment.add_separator(edit self, separator: Class) {
   @next = @next.past(separator)
 }
 
-fn Segment.report(edit self, fault: Fault) {
-  if @byte_fault is none { @byte_fault = fault }
+fn Segment.report(edit self, problem: Problem, spot: Spot) {
+  if @byte_fault is none { @byte_fault = Fault { problem, spot } }
 }
