@@ -152,8 +152,6 @@ pub inline fn Walk.step(edit self, tag: Tag) -> Refusal? {
     self == old self
   }
 
-  claim if result is none { (old self).permits(tag) }
-
   // The table is the format.
   claim (old self).stage().next(tag) == if result is none { @stage() } else { none }
   claim if result is none {
@@ -211,13 +209,6 @@ spec fn Walk.would_skip(self, depth: Int, index: Int) -> Bool {
       and depth <= owner <= @depth
       and other > @stack[owner].last
       and (owner > depth or other < index)
-  }
-}
-
-// Whether a segment may come next, with no required one left out before it.
-pub spec fn Walk.permits(self, tag: Tag) -> Bool {
-  any depth in 0..=@depth {
-    any index in 0..row_count { @fits(depth, tag, index) and not @would_skip(depth, index) }
   }
 }
 

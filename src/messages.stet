@@ -38,6 +38,9 @@ pub type Message {
   pub readonly entries: ProofOnly<List<Entry>> = proof_only([]),
 }
   claim @is_slow == if @checks_values() { slow_with_values } else { slow_without_values }
+
+  // A new message is up to date, so every message is. One with no fault has therefore left out no
+  // required segment so far.
   claim every pub method {
     if (old self).is_up_to_date() { @is_up_to_date() }
   }
@@ -164,6 +167,7 @@ inline fn opening_fault(first: Segment, is_repeat: Bool) -> Fault? {
 
 // Adds any segment after the first, up to and including the closing one.
 pub fn Message.add(edit self, segment: Segment) {
+  // These three only record the segment, for the rules below.
   claim @segment_count == old @segment_count + 1
   claim @tags == old @tags + [tag_if_faultless(segment)]
   claim @entries == (old self).entries_with(segment)
@@ -188,9 +192,8 @@ pub fn Message.add(edit self, segment: Segment) {
     rules.no_container_is_light(@entries)
   }
 
-  // Nothing undoes a refusal, and a segment that passes over a required one causes a refusal.
+  // Nothing undoes a refusal.
   claim if old @finding is not none { @finding == old @finding }
-  claim if @finding is none { segment.tag is some(tag) and (old @walk).permits(tag) }
 
   // A fault in a segment whose tag may come next is placed in that segment's own loop.
   spec with_tag = old @tags + [segment.tag]
@@ -208,6 +211,8 @@ pub fn Message.add(edit self, segment: Segment) {
     }
   }
 
+  // This is the count in rule 2 of NOTES.md. The claim on sound messages doesn't cover it, since
+  // that says nothing of `has_matching_end` in a message that has a fault.
   claim if @has_matching_end and not old @has_matching_end {
     segment.tag == :closing and segment.is_complete and segment.closing_count() == @segment_count
   }

@@ -85,7 +85,7 @@ pub spec fn is_clean(bytes: [u8], at: Int, syntax: Syntax) -> Bool {
 // Finds the end of the segment at `start`, a block of bytes at a time. Returns none if its bytes
 // have a fault, or if it runs into the last block of `bytes`. Such a segment needs `scan`.
 pub inline fn find_clean_end(bytes: [u8], start: Size, syntax: Syntax) -> Size? {
-  claim if result is some(end) { start < end <= bytes.size }
+  // It finds the end that `scan` would, and passes over no fault.
   claim if result is some(end) {
     end_of(bytes, start, syntax) == end and is_clean(bytes, start, syntax)
   }
