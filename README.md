@@ -15,8 +15,7 @@ That prints:
     closed batch=2 accepted=1 refused=0
 
 With `--values` it also checks dates, vessels, ports, containers and weights, as [Values](#values) says,
-and refuses [a message that's sent twice in a row](#repeats). The sample's container numbers are made
-up, so the option refuses all of its messages.
+and refuses [a message that's sent twice in a row](#repeats).
 
 It exits with 0 if there's no fault, 1 if there's any, 2 for a wrong option, input that can't be read
 or a file that changed, and 3 if output was lost. On a 2.1 GHz core it checks 400 to 650 MB of ordinary
@@ -37,7 +36,8 @@ The input is one or more batches. Each has a header, any number of messages, and
 number of messages.
 
     CMF?:+'
-    MSG+A1'DAT+20270107'VSL+L?'ATLAS'POL+SNDKR'POD+MACAS'CON+ATLU0000011'WGT+2200:KG'END+8+A1'
+    MSG+A1'DAT+20270107'VSL+9176187+L?'ATLAS'POL+SNDKR'POD+MACAS'
+    CON+ATLU0000018'WGT+2200:KG'END+8+A1'
     FIN+1'
 
 The header is `CMF` and then the escape character, component separator, element separator and

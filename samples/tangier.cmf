@@ -5,7 +5,7 @@ MSG+TNG-001'
   VSL+9321483+L?'ETOILE DU SUD'
     POL+ESALG'
     POD+MAPTM'
-    CON+ATLU1234565+45G1'
+    CON+ATLU1234561+45G1'
       SEL+884213'
       GDS+080510+Oranges:برتقال'
         WGT+21000:KG'
@@ -16,12 +16,12 @@ MSG+TNG-002'
   VSL+9406738+BAHIA'
     POL+FRMRS'
     POD+MAPTM'
-    CON+BAHU7654321+22G1'
+    CON+BAHU7654320+22G1'
       GDS+870899+Car parts'
         WGT+9000:KG'
 END+9+TNG-002'
 FIN+2'
 CMF\^|~
 MSG|CAS-77~DAT|20270108~VSL|9176187|L'ATLAS~POL|SNDKR~POD|MACAS~
-CON|ATLU0000011|22G1~WGT|2200^KG~END|8|CAS-77~
+CON|ATLU0000018|22G1~WGT|2200^KG~END|8|CAS-77~
 FIN|1~

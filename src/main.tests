@@ -28,6 +28,10 @@ test "the sample's three messages are judged separately" with scenarios {
   expect sample[422..].starts_with("END+9+")
   with_tool(() => {
     expect run_command("in") == CommandResult { exit_code: 1, stdout }
+
+    // All of its values are sound, so the option only adds the container's number.
+    named = stdout.replace("container:1\n", "container:1 con=BAHU7654320\n")
+    expect run_command("--values in") == CommandResult { exit_code: 1, stdout: named }
   })
 }
 

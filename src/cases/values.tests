@@ -2,6 +2,22 @@
 import server/scenarios { CommandResult }
 import ../main { expect_run }
 
+test "the manifest in README.md is accepted, with --values and without" with scenarios {
+  input = """
+    CMF?:+'
+    MSG+A1'DAT+20270107'VSL+9176187+L?'ATLAS'POL+SNDKR'POD+MACAS'
+    CON+ATLU0000018'WGT+2200:KG'END+8+A1'
+    FIN+1'
+
+    """
+  stdout = """
+    accepted message=1.1 ref=A1 vessels=1 containers=1 goods=0
+    closed batch=1 accepted=1 refused=0
+
+    """
+  expect_run(each("", "--values"), input, CommandResult { exit_code: 0, stdout })
+}
+
 test "sound values are accepted, at the ends of their ranges" with scenarios {
   input = """
     CMF?:+'
