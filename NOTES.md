@@ -45,7 +45,6 @@ here is one whose header was taken as a header. README.md says where one isn't.
 - An input with no batch is a fault.
 
 **What a refusal says**
-- A refusal gives only the message's first fault.
 - If one segment has several faults, the one that's reported is the first of these: its tag, its place
   in the table, being cut short, its bytes, its count, its reference, and with `--values` its value.
   But one that's cut short and has no known tag is `cut-short`, since the tag may be what was cut.

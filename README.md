@@ -1,12 +1,38 @@
 # manifest-check
 
-Checks batches of cargo manifests as they stream in, and accepts or refuses each message separately.
-It reads a file or standard input, in constant memory.
+manifest-check tells a port which of the cargo manifests that it has received are in order. Each
+manifest is one *message*, and messages arrive in *batches*. The program accepts or refuses each message
+separately, and for a refused one it says what's wrong and exactly where.
+
+## Checking a file
+
+Build the program once, and then give it the name of a file:
 
     stet build -o tmp/manifest-check
     tmp/manifest-check samples/tangier.cmf
 
-That prints:
+That file has three messages in two batches. Its first batch begins like this:
+
+    CMF?:+'
+    MSG+TNG-001'
+      DAT+20270107'
+      PTY+CARRIER+Atlas Lines'
+      VSL+9321483+L?'ETOILE DU SUD'
+        POL+ESALG'
+        POD+MAPTM'
+        CON+ATLU1234561+45G1'
+          SEL+884213'
+          GDS+080510+Oranges:برتقال'
+            WGT+21000:KG'
+          WGT+24800:KG'
+    END+12+TNG-001'
+
+The first line is the batch's header. The rest is a message about one vessel (`VSL`), which carries one
+container (`CON`) of goods (`GDS`). Each line of it is a *segment*, which starts with a tag of three letters.
+In this batch, `'` ends a segment, `+` divides it into *elements*, and `:` divides an element into
+*components*.
+
+The program prints one line for each message, and one for each batch:
 
     accepted message=1.1 ref=TNG-001 vessels=1 containers=1 goods=1
     refused message=1.2 ref=TNG-002 problem=missing-segment expected=WGT byte=422 segment=9 element=0 component=1 in=vessel:1/container:1
@@ -14,21 +40,61 @@ That prints:
     accepted message=2.1 ref=CAS-77 vessels=1 containers=1 goods=0
     closed batch=2 accepted=1 refused=0
 
-With `--values` it also checks dates, vessels, ports, containers and weights, as [Values](#values) says,
-and refuses [a message that's sent twice in a row](#repeats).
+A message is `accepted` or `refused`. A batch is `closed`, or `broken` if its last segment, the `FIN`, is
+missing or wrong. Input with no header is `skipped` as far as the next one.
 
-It exits with 0 if there's no fault, 1 if there's any, 2 for a wrong option, input that can't be read
-or a file that changed, and 3 if output was lost. On a 2.1 GHz core it checks 400 to 650 MB of ordinary
-manifests a second, and about a quarter of that with `--values`. It took under 1 MB of memory for 20 GB of
-them, and under 3 MB for nothing but faults.
+With `--values`, the program also checks [dates, vessels, ports, containers and weights](#values), and
+refuses [a message that's sent twice in a row](#repeats):
 
-A file has changed if its size or modification time at the end of reading differs from that at the start,
-or if it's found to be cut shorter, whether it's named or given by `<`. Standard error then names it and
-says that it changed while it was being checked. Lines already written stand. Renaming or removing the
-file, or renaming another onto its name, isn't a change. Pipes, terminals and standard input that's already
-partly read are just read to their end.
+    tmp/manifest-check --values samples/tangier.cmf
 
-Several transfers can go through one run, within some [limits](#limits).
+The sample's values are all sound, so the only difference is that the refusal names its container:
+
+    refused message=1.2 ref=TNG-002 problem=missing-segment expected=WGT byte=422 segment=9 element=0 component=1 in=vessel:1/container:1 con=BAHU7654320
+
+With no file, or with `-`, the program reads standard input. Several transfers can go through one run,
+within some [limits](#limits). The exit code sums up the run:
+
+| Code | Meaning |
+|-|-|
+| 0 | There was no fault. |
+| 1 | There was at least one fault. |
+| 2 | An option was wrong, the input couldn't be read, or [the file changed](#files-that-change). |
+| 3 | Output was lost. |
+
+## Reading a refusal
+
+The sample's second message gives the weight of its goods, but not that of their container. Its refusal,
+above, says so in these fields:
+
+| Field | Meaning |
+|-|-|
+| `message=1.2` | It's in the first batch, and is the second message there. |
+| `ref=TNG-002` | This is the reference that the sender gave it in its `MSG`. |
+| `problem=missing-segment` | A required segment is missing. Only a message's first fault is given. |
+| `expected=WGT` | The missing segment is a weight. |
+| `byte=422` | The fault is at this byte, counting from 0 at the start of the input. The message's `END` starts there, and the weight had to come before it. |
+| `segment=9` | That `END` is the message's ninth segment. The `MSG` is the first. |
+| `element=0` | The fault is at the segment's tag. The elements after the tag count from 1. |
+| `component=1` | It's in that element's first component. |
+| `in=vessel:1/container:1` | It's in the first container of the message's first vessel. A fault in that container's second goods would add `/goods:2`. |
+| `con=BAHU7654320` | This is that container's number. It's only given with `--values`. |
+
+These are the problems that a line can give. [Values](#values) has those that are found in a value.
+
+| Problem | Meaning |
+|-|-|
+| `missing-segment` | The `expected` segment had to come before this point. |
+| `misplaced-segment` | No open loop can take the segment that was `found`. |
+| `unknown-tag` | The tag isn't one of those above. |
+| `wrong-count` | The closing count isn't the `expected` number. |
+| `wrong-reference` | `END` doesn't repeat the reference in `MSG`. |
+| `missing-value`, `extra-value`, `long-value` | `MSG`, `END` or `FIN` has too few values, too many, or one over 35 bytes. |
+| `repeated-reference` | With `--values`, the message is a [repeat](#repeats) of the one before it. |
+| `bad-escape` | An escape character comes before a byte that the header didn't declare. |
+| `forbidden-byte` | A segment has a control character that the header didn't declare. |
+| `cut-short` | The input ends inside a segment, or a header interrupts a `FIN`. |
+| `no-header` | A header had to come here. |
 
 ## The format
 
@@ -71,6 +137,8 @@ Nothing marks the end of a loop. A segment goes to the innermost open loop that 
 `CON GDS WGT WGT` the first weight is the goods' and the second is the container's. Without
 `--values`, only the values of `MSG`, `END` and `FIN` are checked. Each of those has 1 to 35 bytes.
 
+### Where the next batch starts
+
 A batch may break off without its `FIN`. A header then starts the next one:
 - between messages, or anywhere within a `FIN` that's outside any message, whatever follows it
 - inside a message, if it's at the start of a segment and the next thing after it, but for spaces, tabs
@@ -82,28 +150,6 @@ The batch before is judged as if the input had ended just before the header.
 A byte-order mark (the bytes EF BB BF) straight before a header starts a batch exactly where the header
 would, standing in the mark's place. The batch before then ends just before the mark, the mark is
 `skipped`, and the new batch is read as usual. Any other mark is like any other bytes above 127.
-
-## Acknowledgments
-
-A message is `accepted` or `refused`, and is numbered BATCH.MESSAGE. A batch is `closed`, or `broken`
-if its `FIN` is missing or wrong. Input with no header is `skipped` as far as the next one.
-
-A fault's `byte` counts from 0 at the start of the input. Its `segment` counts from the `MSG`, which
-is 1, and `element` 0 is the tag. `in` says which vessel, container and goods it's in.
-
-| Problem | Meaning |
-|-|-|
-| `missing-segment` | The `expected` segment had to come before this point. |
-| `misplaced-segment` | No open loop can take the segment that was `found`. |
-| `unknown-tag` | The tag isn't one of those above. |
-| `wrong-count` | The closing count isn't the `expected` number. |
-| `wrong-reference` | `END` doesn't repeat the reference in `MSG`. |
-| `missing-value`, `extra-value`, `long-value` | `MSG`, `END` or `FIN` has too few values, too many, or one over 35 bytes. |
-| `repeated-reference` | With `--values`, the message is a [repeat](#repeats) of the one before it. |
-| `bad-escape` | An escape character comes before a byte that the header didn't declare. |
-| `forbidden-byte` | A segment has a control character that the header didn't declare. |
-| `cut-short` | The input ends inside a segment, or a header interrupts a `FIN`. |
-| `no-header` | A header had to come here. |
 
 ## Values
 
@@ -142,9 +188,16 @@ With the option, any refusal whose `in` names a container ends with that contain
 ## Repeats
 
 With `--values`, a message is refused if it has the same reference as the one just before it in its
-batch, and so is each further copy in a row:
+batch, and so is each further copy in a row. This sends one message twice:
 
+    message="MSG+A1'DAT+20270107'VSL+9321483'POL+ESALG'POD+MAPTM'CON+CSQU3054383'WGT+2200:KG'END+8+A1'"
+    echo "CMF?:+'${message}${message}FIN+2'" | tmp/manifest-check --values
+
+It prints:
+
+    accepted message=1.1 ref=A1 vessels=1 containers=1 goods=0
     refused message=1.2 ref=A1 problem=repeated-reference byte=100 segment=1 element=1 component=1
+    closed batch=1 accepted=1 refused=1
 
 Only the references in the two `MSG` segments are compared, byte for byte, without escape characters.
 The `byte` is the first of the repeat's reference, even if that's an escape character. Any other fault in
@@ -163,6 +216,14 @@ An empty segment is a terminator alone, and the `END` may hold anything, even a 
 refused, numbered and counted like any other, but it's passed over in deciding which message came just
 before. Any other message that lacks its `MSG` lets a reference come back. That includes one that holds
 a `FIN` or a header, so `'FIN+1'` between two copies lets both be accepted.
+
+## Files that change
+
+A file has changed if its size or modification time at the end of reading differs from that at the start,
+or if it's found to be cut shorter, whether it's named or given by `<`. Standard error then names it and
+says that it changed while it was being checked. Lines already written stand. Renaming or removing the
+file, or renaming another onto its name, isn't a change. Pipes, terminals and standard input that's already
+partly read are just read to their end.
 
 ## Limits
 
@@ -189,118 +250,59 @@ There are other limits too:
 - A change that keeps a file's size and modification time isn't noticed. Nor is any change to a file on
   standard input that's open for writing too, as with `<>`, which is read as a pipe is.
 
+[NOTES.md](NOTES.md) has the finer rules, such as which of a segment's faults is the one reported.
+
+## Speed and memory
+
+The program checks its input as it arrives, in constant memory. On a 2.1 GHz core it checks 400 to 650 MB
+of ordinary manifests a second, and about a quarter of that with `--values`. It took under 1 MB of memory
+for 20 GB of them, and under 3 MB for nothing but faults.
+
 ## What's proved
 
-Each proof is about one layer, such as reading a segment or judging a message from its segments. That
-the layers fit together is [only tested](#whats-only-tested).
+`stet prove --thorough` proves what follows. Each proof is about one stage of the work, such as reading a
+segment from one piece of input, or judging a message from its segments. That the stages fit together is
+[only tested](#whats-only-tested).
 
-**Reading bytes**
-- A header is valid exactly when it's as described above. It alone decides which bytes are separators
-  and which are forbidden.
-- A segment has a tag exactly when it starts with those letters and then an element separator or a
-  terminator. It ends at its first terminator that isn't escaped.
-- In an `MSG`, `END` or `FIN` with no fault, each value is its element's data, without the escape
-  characters.
-- The fast path, which reads many bytes at once, gives a message the same count, place in the table and
-  first fault as reading a byte at a time would.
+- **Separators.** A header is valid exactly when it's as described above, and it alone decides its batch's
+  separators. A segment's tag is read rightly, and the segment ends at its first terminator that isn't
+  escaped.
+- **Loops.** A segment goes to the innermost open loop that can take it.
+- **Acceptance.** A message is accepted exactly when no fault was found in a segment's bytes, its tags
+  follow the format, and its `END` has the right count and reference. So an accepted message has all of its
+  required segments. Its totals of vessels, containers and goods are right too.
+- **Values.** With `--values`, acceptance also needs the values that were read to meet the rules, and the
+  message not to be a repeat. So no accepted container weighs less than its goods.
+- **Repeats.** With `--values`, two messages in a row in one batch are never both accepted with the same
+  reference, even if stray ones come between them. A message is only a repeat if an earlier one in its
+  batch was accepted with that reference. Without the option, none is.
+- **Position.** For a fault in a segment after the `MSG` whose tag may come next, the right segment, vessel,
+  container and goods are found, and with `--values` the right container number.
+- **Keeping messages apart.** Once a message's `END` has been read, the next is judged by its own segments,
+  unless it's a repeat. Inside a message, a header starts a batch exactly when it's at the start of a segment
+  and its `MSG` follows. The [limits](#limits) say when an `END` or a header isn't seen as its sender meant.
+- **Acknowledgments.** Every message and batch that's seen to begin gets one acknowledgment, in order. A
+  batch is `closed` exactly when it ends with a `FIN` that has no fault and has the number of its messages.
+- **Time and memory.** The checker finishes each piece of input, and keeps at most nine of its unread bytes
+  for the next. No index is out of range. Checking allocates no memory, though reading the input and making
+  and writing the lines may.
 
-Input arrives in pieces, and these proofs are about one piece. It's only tested that a segment carries on
-rightly in the next, as when a piece ends with an escape character.
-
-**Judging a message**
-- Each step through the table gives the tag to the innermost open loop that can take it. It's refused
-  exactly when no loop can, or when it would leave out a required segment.
-- A message is accepted exactly when it's sound: no fault was found in a segment's bytes, its tags
-  follow the format, and its `END` has the number of its segments and repeats its reference. With
-  `--values`, its values have to meet the rules too, and it mustn't be a repeat. For this proof, the format
-  and the rules are written out a second time, in src/format.stet and src/rules.stet.
-- So an accepted message has its date and a vessel. Each vessel has both ports and a container, and
-  each container and all goods have their own weight. Its totals are the numbers of its `VSL`, `CON`
-  and `GDS` segments.
-- For a fault in a segment after the `MSG`, `segment` is that segment's number. If its tag may come next,
-  `in` is the vessel, container and goods that it belongs to.
-- A message that starts with any known tag but `MSG` is refused for its missing `MSG`, at its first
-  byte, even if that segment is cut short.
-- With `--values`, no accepted container weighs less than the exact sum of its goods.
-- With `--values`, a fault in a container has the latest `CON`'s number as its `con`, unless the fault is in
-  the `CON` that opens the container. No other fault after the `MSG` has a `con`.
-
-The proofs about values start from each value's components. Finding those in a segment's bytes is only
-tested.
-
-**Repeats**
-- With `--values`, two messages in a row in one batch are never both accepted with the same reference,
-  even if stray ones come between them. Any other message there that lacks its `MSG` lets both be accepted.
-- A message with a sound `MSG` is a repeat exactly when the one before it in its batch, stray ones aside,
-  has that reference, and was accepted or was a repeat. It's refused at its `MSG`.
-- It's only a repeat if an earlier message in its batch was accepted with that reference.
-- After a refused message, the next is only a repeat if it would be one with that message left out.
-- Without the option, no message is a repeat.
-
-**Keeping messages apart**
-
-All of this holds both with `--values` and without it.
-- Between messages, a header starts a batch if it's at the start of a segment or within a `FIN`. Inside a
-  message, it starts one exactly when it's at the start of a segment and its `MSG` follows, after any spaces,
-  tabs and line ends. A byte-order mark straight before a header counts as its start. The batch before
-  ends just before that start.
-- Nothing else changes an open batch's separators. So if a batch lacks its `FIN`, a header straight after
-  part of another segment isn't seen. Its messages can then be misjudged or get no lines.
-- Once a message's `END` has been read, nothing is left of it but the counts, the position and, with
-  `--values`, the reference that would be a repeat. The next message has the same separators, and unless
-  it's a repeat, its own segments decide whether it's accepted. But an `END` whose terminator is missing or
-  escaped takes in the next `MSG`, and that message is refused.
-- Every message that's seen to begin gets one acknowledgment, with the next number, before another
-  begins. So does every batch, after its messages. A batch is `closed` exactly when it ends with a `FIN`
-  that has no fault and has the number of its messages.
-
-**Time and memory**
-- The checker finishes each piece of input. At most nine unread bytes, and no lines, are kept for the next.
-- The checker allocates no memory. That's checked on the same code with its acknowledgments thrown
-  away, so it leaves out reading the input and making and writing the lines.
-- No index is out of range.
-
-## What's checked at run time
-
-That a batch and a segment are open whenever a segment is scanned, that the input is under 64 PiB, and
-that no count overflows. Nor does the sum of a container's goods, which would take far more input.
+A few things are checked as the program runs, and would stop it: that a batch and a segment are open
+whenever a segment is read, that the input is under 64 PiB, and that no count or sum of weights overflows.
 
 ## What's only tested
 
-- **The whole, from bytes to lines.** That each layer is given the right bytes, separators, offset and
-  option, and that it makes no difference in what pieces the input arrives.
-- **From one batch to the next.** That a `FIN` outside a message ends its batch, and that skipping input
-  passes over no header. That a batch whose header is seen gets the same verdicts after one that broke off
-  as it gets alone, and that a header which starts no batch is read as any other faulty segment is.
-  That a byte-order mark before a header changes no verdict, and gets its `skipped` line.
-- **Faults in a segment's bytes.** That a forbidden byte or a bad escape is found, and that nothing
-  else counts as one, is proved only for a segment that comes in one piece and isn't an `MSG`, `END`
-  or `FIN`. The rest is tested, and so are missing, extra and long values.
-- **With `--values`:** that a value's components are cut out rightly, and that one too long to keep is
-  refused. That the same input has the same messages and batches with the option as without it. Which
-  faults in an `MSG` leave it a reference to compare, and that a repeat's `byte` is its reference's first.
-  That a segment counts as empty just when it's a terminator alone, and that no message but a repeat is
-  refused as `repeated-reference`.
-- **What a refusal says:** which fault it names, and its byte, element and component, but for a missing
-  `MSG` before a known tag. So is the rest of its position, where the tag can't come next or the `MSG`
-  or `END` is missing, and that the acknowledgment is given the position and container that were found.
-  The `expected` digit and the `net` in a refusal are tested too.
-- **The output:** that each acknowledgment is written, its text, the `skipped` lines and the exit code.
-- **That a file which changes is noticed.** src/main.tests changes its size at each of a run's file
-  operations, and test/changes.py changes and renames real files.
-- **That the fast path takes ordinary segments,** and doesn't leave them all to the slow one.
-- **The built program's memory.** Where there's a /proc, test/memory.py holds its peak to 8 MB, on sixteen
-  inputs of up to 380 MB.
+`stet test --thorough --scripts` runs the tests. They compare all of the output with that of a separate,
+plain model, on generated and damaged batches that arrive whole and in pieces. Others try the rules in
+NOTES.md without the model, and the scripts in test/ run the built program on inputs of up to 380 MB.
 
-The tests compare all of the output with a separate, plain model's, on generated and damaged batches
-that arrive whole and in pieces. src/isolation.tests uses no model. It puts generated damage, and any
-three of a list of stray envelope parts, in a message, and expects all that follows a properly closed
-one to be judged as if it weren't there. It tries every change of one byte in a small message, and has
-each case that NOTES.md says the rules leave out. src/handover.tests breaks a generated batch off
-between two segments or inside its `FIN`, and expects it and the next to get the lines that they get
-alone, with a byte-order mark between them or without.
-src/values_option.tests compares `--values` with the model, on generated values and on slips at each
-byte of a message, and compares the lines with the option and without it. src/repeats.tests puts
-sound, faulty and unclosed copies of a message in every order, three at a time, and puts generated runs of
-terminators and `END`s between messages.
-test/large.py checks all of the built program's output, on inputs of up to 340 MB.
+Anything that isn't listed as proved rests on those tests. That includes:
+- that the stages fit together, and that it makes no difference in what pieces the input arrives
+- finding the faults in a segment's bytes, cutting a value into its components, and telling which segments
+  are empty and which faults leave an `MSG` a reference to compare
+- that a `FIN` outside a message ends its batch, that skipping input passes over no header, and that neither
+  a batch that broke off nor a byte-order mark changes the next batch's verdicts
+- which problem a refusal names, the rest of its position, and its other fields
+- that each acknowledgment is written as the right line, the `skipped` lines and the exit code
+- that a file which changes is noticed
+- that the built program stays within 8 MB of memory, which is measured where there's a /proc.
