@@ -162,13 +162,13 @@ fn Checker.advance(edit self, rest: [u8], is_last: Bool, emit: fn(Ack)) -> Step 
   spec header = (old self).header_to_obey(rest)
   spec size_with_mark = syntax.mark_size(rest) + syntax.header_size
   claim if header is some(declared) {
-    (if (old @reading)?.pending is none {
-      result.has_used(size_with_mark)
-    } else {
-      result is :began_pending_batch
-    })
-      and @reading == Reading { syntax: declared, batch: Batch(@batch_count, @checks_values) }
+    @reading == Reading { syntax: declared, batch: Batch(@batch_count, @checks_values) }
       and @batch_count == old @batch_count + 1
+      and if (old @reading)?.pending is none {
+        result.has_used(size_with_mark)
+      } else {
+        result is :began_pending_batch
+      }
   } else {
     @batch_count == old @batch_count
       and (@reading is none or @reading?.syntax == (old @reading)?.syntax)
@@ -372,6 +372,8 @@ fn Checker.read_as_fault(edit self, bytes: [u8], emit: fn(Ack)) -> Size {
       reading.segment = Segment(tag: none, start: faults.offset_after(@offset, at))
     }
 
+    // This is why no message ends or begins.
+    prove reading.batch.message is not none and reading.segment?.tag is none
     _ = @scan_segment([byte], emit)
   }
 
