@@ -2,6 +2,7 @@
 
 must only panic explicitly
 
+import hint
 import ./contents { Contents, Value, empty_value }
 import ./faults { Fault, Problem, Spot }
 import ./syntax { Class, Syntax, block_size }
@@ -308,6 +309,7 @@ fn Segment.add(edit self, byte: u8, syntax: Syntax) {
 // An escaped byte is plain, whatever it would be otherwise.
 inline fn Segment.classify(edit self, byte: u8, syntax: Syntax) -> Class {
   escape_at = @escape_at else return syntax.class_of(byte)
+  hint.cold_path()
   @escape_at = none
   if not syntax.is_declared(byte) { @report(:bad_escape, Spot { ..@next, byte: escape_at }) }
 
@@ -315,6 +317,9 @@ inline fn Segment.classify(edit self, byte: u8, syntax: Syntax) -> Class {
 }
 
 inline fn Segment.keep(edit self, byte: u8) {
+  // A long segment is read measurably faster if this is tested first.
+  if @contents is :ignored { return }
+
   if edit @contents is :elements(elements) {
     if not elements.add_byte(byte, @next) { @report(:long_value, @next) }
   } else if edit @contents is :components(components) {
