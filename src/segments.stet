@@ -2,7 +2,6 @@
 
 must only panic explicitly
 
-import hint
 import ./contents { Contents, Value, empty_value }
 import ./faults { Fault, Problem, Spot }
 import ./syntax { Class, Syntax, block_size }
@@ -293,8 +292,12 @@ pub fn Segment.extra_component_at(self) -> Size? {
 }
 
 fn Segment.add(edit self, byte: u8, syntax: Syntax) {
-  match @classify(byte, syntax) {
-    :plain => @keep(byte)
+  // Most bytes are plain, so they're spared the jump that the `match` makes.
+  class = @classify(byte, syntax)
+  if class == :plain { return @keep(byte) }
+
+  match class {
+    :plain => never
     :forbidden => @report(:forbidden_byte, @next)
     :escape => @escape_at = @next.byte
     :component => @add_separator(:component)
@@ -308,18 +311,17 @@ fn Segment.add(edit self, byte: u8, syntax: Syntax) {
 
 // An escaped byte is plain, whatever it would be otherwise.
 inline fn Segment.classify(edit self, byte: u8, syntax: Syntax) -> Class {
-  escape_at = @escape_at else return syntax.class_of(byte)
-  hint.cold_path()
-  @escape_at = none
-  if not syntax.is_declared(byte) { @report(:bad_escape, Spot { ..@next, byte: escape_at }) }
-
-  :plain
+  match @escape_at {
+    none => syntax.class_of(byte)
+    some(escape_at) => {
+      if not syntax.is_declared(byte) { @report(:bad_escape, Spot { ..@next, byte: escape_at }) }
+      @escape_at = none
+      :plain
+    }
+  }
 }
 
 inline fn Segment.keep(edit self, byte: u8) {
-  // A long segment is read measurably faster if this is tested first.
-  if @contents is :ignored { return }
-
   if edit @contents is :elements(elements) {
     if not elements.add_byte(byte, @next) { @report(:long_value, @next) }
   } else if edit @contents is :components(components) {
